@@ -1,0 +1,23 @@
+# Notes
+
+## Open questions
+- **Does a hypervisor outlive its batch?** The spec doesn't say. Here each batch starts on an empty
+  hypervisor of its own, so a replay gives the same results, and two batches can be compared.
+- **What does a line that doesn't parse get after a batch has stopped?** The spec says both
+  "skipped" and "parse error". Here it's skipped, like every entry after the first failure. A parse
+  error is itself a failure, so it stops a stop-on-error batch.
+- **Is a blank line an entry?** Here every line is, so line N of the results is about line N of the
+  upload. A blank line is a parse error, and there are no comments.
+- **Who is in a team?** Here anyone may sign up, and can do nothing until an admin puts them in one
+  team. If people made their own teams, they could get more turns and more storage by making several.
+
+## What must always hold
+1. My result file has exactly one line for each entry that I uploaded, in my order, even if the
+   server crashed along the way.
+2. Under stop-on-error, every entry after the first failure is skipped, and the hypervisor is as the
+   entries before that failure left it.
+3. Under continue, every entry is attempted.
+4. A line that doesn't parse gets a parse error. Neither it nor a refused call changes anything.
+5. A batch that was accepted gets run, and a result that I've been shown never changes.
+6. Another team's huge batch, or its many batches, don't hold up mine.
+7. Nobody outside my team can see, change or delete our batches.
