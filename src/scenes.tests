@@ -1,0 +1,24 @@
+// Steps that the scenario tests share.
+import json
+import server/scenarios { Reply, TestClient, anonymous, as_user }
+
+pub const settings: List<Text> = ["ADMIN_NAME=root", "ADMIN_PASSWORD=root password"]
+
+fn enter(path: Str, name: Str) -> TestClient {
+  as_user(name).with_login(anonymous().post(path, "name={name}&password={name}+password", :form))
+}
+
+pub fn sign_up(name: Str) -> TestClient { enter("/join", name) }
+
+pub fn admin() -> TestClient { enter("/login", "root") }
+
+pub fn set_team(by: TestClient, name: Str, team: Str) -> Reply {
+  by.put("/operators/{name}", json.object().put("team", team).finish())
+}
+
+// Signs someone up, and has the admin put them in the team.
+pub fn operator(name: Str, team: Str) -> TestClient {
+  client = sign_up(name)
+  expect set_team(admin(), name, team).status() == 204
+  client
+}
