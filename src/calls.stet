@@ -1,0 +1,95 @@
+// The language of a batch file. Each line is one call: its name and then its arguments, with spaces
+// or tabs between them.
+
+pub const max_name_bytes = 32
+
+const name_bytes = ascii_set_where(c => c is 'a'..='z' | 'A'..='Z' | '0'..='9' | '-' | '_' | '.')
+
+// The name of a machine, a disk or a snapshot.
+pub type Name = Text where 1 <= it.size <= max_name_bytes
+
+pub type MemoryMib = Int where 16 <= it <= 1_048_576
+pub type DiskGib = Int where 1 <= it <= 65_536
+
+pub type Call =
+  | create_machine(machine: Name, memory: MemoryMib)
+  | delete_machine(machine: Name)
+  | start_machine(machine: Name)
+  | stop_machine(machine: Name)
+  | set_memory(machine: Name, memory: MemoryMib)
+  | create_disk(disk: Name, size: DiskGib)
+  | delete_disk(disk: Name)
+  | attach_disk(machine: Name, disk: Name)
+  | detach_disk(machine: Name, disk: Name)
+  | take_snapshot(machine: Name, snapshot: Name)
+  | restore_snapshot(machine: Name, snapshot: Name)
+  | delete_snapshot(machine: Name, snapshot: Name)
+
+pub table ParseError | message: Str {
+  blank_line         | "The line is blank"
+  unknown_call       | "There is no such call"
+  missing_argument   | "An argument is missing"
+  too_many_arguments | "There are too many arguments"
+  bad_name           | "A name is 1 to 32 letters, digits or ._-"
+  bad_memory         | "Memory is 16 to 1048576 MiB"
+  bad_disk_size      | "A disk is 1 to 65536 GiB"
+}
+
+const blanks = ascii_set(" \t")
+
+// What's left of a line. It's read a word at a time, since one line may be a whole upload.
+type Words { rest: [u8] }
+
+fn Words.next(edit self) -> [u8]? {
+  line = @rest[@rest.skip(0, blanks)..]
+  end = line.find_in(blanks) else line.size
+  @rest = line[end..]
+  if end == 0 { none } else { line[..end] }
+}
+
+fn Words.name(edit self) -> Name {
+  word = @next() else fail ParseError.missing_argument
+  if word.skip(0, name_bytes) < word.size { fail ParseError.bad_name }
+  text = word.utf8() else fail ParseError.bad_name
+  Name.of(text) else fail ParseError.bad_name
+}
+
+fn Words.memory(edit self) -> MemoryMib {
+  word = @next() else fail ParseError.missing_argument
+  number = word.parse_digits(10) else fail ParseError.bad_memory
+  MemoryMib.of(number) else fail ParseError.bad_memory
+}
+
+fn Words.disk_size(edit self) -> DiskGib {
+  word = @next() else fail ParseError.missing_argument
+  number = word.parse_digits(10) else fail ParseError.bad_disk_size
+  DiskGib.of(number) else fail ParseError.bad_disk_size
+}
+
+const byte_order_mark: [u8] = [0xEF, 0xBB, 0xBF]
+
+// Reads a line that has no LF. It may be any bytes. Windows editors put a mark before the first
+// line and a CR after each one, and those are ignored.
+pub fn parse(line: [u8]) -> Call {
+  unmarked = line.strip_prefix(byte_order_mark) else line
+  var words = Words { rest: unmarked.strip_suffix("\r") else unmarked }
+  first = words.next() else fail ParseError.blank_line
+  call: Call = match first {
+    "create_machine" => :create_machine(words.name(), words.memory())
+    "delete_machine" => :delete_machine(words.name())
+    "start_machine" => :start_machine(words.name())
+    "stop_machine" => :stop_machine(words.name())
+    "set_memory" => :set_memory(words.name(), words.memory())
+    "create_disk" => :create_disk(words.name(), words.disk_size())
+    "delete_disk" => :delete_disk(words.name())
+    "attach_disk" => :attach_disk(words.name(), words.name())
+    "detach_disk" => :detach_disk(words.name(), words.name())
+    "take_snapshot" => :take_snapshot(words.name(), words.name())
+    "restore_snapshot" => :restore_snapshot(words.name(), words.name())
+    "delete_snapshot" => :delete_snapshot(words.name(), words.name())
+    else => fail ParseError.unknown_call
+  }
+
+  if words.next() is not none { fail ParseError.too_many_arguments }
+  call
+}

@@ -1,0 +1,76 @@
+fn Call.line(self) -> Text {
+  match self {
+    :create_machine(machine, memory) => "create_machine {machine} {memory}"
+    :delete_machine(machine) => "delete_machine {machine}"
+    :start_machine(machine) => "start_machine {machine}"
+    :stop_machine(machine) => "stop_machine {machine}"
+    :set_memory(machine, memory) => "set_memory {machine} {memory}"
+    :create_disk(disk, size) => "create_disk {disk} {size}"
+    :delete_disk(disk) => "delete_disk {disk}"
+    :attach_disk(machine, disk) => "attach_disk {machine} {disk}"
+    :detach_disk(machine, disk) => "detach_disk {machine} {disk}"
+    :take_snapshot(machine, snapshot) => "take_snapshot {machine} {snapshot}"
+    :restore_snapshot(machine, snapshot) => "restore_snapshot {machine} {snapshot}"
+    :delete_snapshot(machine, snapshot) => "delete_snapshot {machine} {snapshot}"
+  }
+}
+
+test "each call is read with its arguments in order, and takes no more or fewer" {
+  line = each(
+    "create_machine web 512",
+    "delete_machine web",
+    "start_machine web",
+    "stop_machine web",
+    "set_memory web 64",
+    "create_disk root 20",
+    "delete_disk root",
+    "attach_disk web root",
+    "detach_disk web root",
+    "take_snapshot web v1",
+    "restore_snapshot web v1",
+    "delete_snapshot web v1",
+  )
+  expect parse(line).line() == line
+  expect parse("{line} extra") fails :too_many_arguments
+  expect parse(line.cut_last(' ').0) fails :missing_argument
+}
+
+test "spacing and Windows line endings don't matter" {
+  line =
+    each(" \tstart_machine \t a.B_9-  ", "start_machine a.B_9-\r", "\u{FEFF}start_machine a.B_9-")
+  expect parse(line) == :start_machine("a.B_9-")
+}
+
+test "a line that isn't a call says why" {
+  expect parse(each("", " \t", "\r")) fails :blank_line
+  expect parse(each("reboot web", "START_MACHINE web", "# a comment")) fails :unknown_call
+  expect parse([0xFF, 0]) fails :unknown_call
+}
+
+test "a name is 1 to 32 plain characters" {
+  expect parse("start_machine {"a".repeat(32)}") == :start_machine("a".repeat(32))
+  name = each("a".repeat(33), "a/b", "é", "a\rb", "<b>")
+  expect parse("start_machine {name}") fails :bad_name
+}
+
+test "a size is plain digits within its range" {
+  expect parse("set_memory a 16") == :set_memory("a", 16)
+  expect parse("set_memory a 1048576") == :set_memory("a", 1_048_576)
+  expect parse("create_disk a 1") == :create_disk("a", 1)
+  expect parse("create_disk a 65536") == :create_disk("a", 65_536)
+  size = each("0", "1048577", "-64", "+64", "64M", "6.4", "99999999999999999999999")
+  expect parse("set_memory a {size}") fails :bad_memory
+  expect parse("create_disk a {size}") fails :bad_disk_size
+  expect parse("set_memory a 15") fails :bad_memory
+  expect parse("create_disk a 65537") fails :bad_disk_size
+}
+
+test "whatever follows a call's name is refused, or read as a call that reads back" (
+  rest: List<u8>,
+) {
+  call = parse(concat([each("start_machine ", "set_memory a ", "attach_disk a "), rest])) catch _ {
+    return
+  }
+
+  expect parse(call.line()) == call
+}
