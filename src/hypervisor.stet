@@ -1,0 +1,153 @@
+// The simulated hypervisor. Each call makes all of its checks before it edits anything, so one that
+// is refused changes nothing.
+import server/store
+import ./calls { Call, DiskGib, MemoryMib, Name }
+
+// The simulated host's size. Only running machines use its memory.
+pub const host_memory_mib = 1_048_576
+pub const max_machines = 1024
+pub const max_disks = 4096
+pub const max_snapshots_per_machine = 16
+
+// What a snapshot records of a machine. Disks aren't part of it.
+pub data Condition { memory_mib: MemoryMib, is_running: Bool }
+
+pub fn Condition.used_mib(self) -> Int {
+  if @is_running { @memory_mib } else { 0 }
+}
+
+pub data Machine { condition: Condition, snapshots: Map<Text, Condition> = Map() }
+pub data Disk { size_gib: DiskGib, machine: Text? = none }
+
+type UsedMib = Int where 0 <= it <= host_memory_mib
+
+pub type Hypervisor {
+  pub readonly machines: Map<Text, Machine> = Map(),
+  pub readonly disks: Map<Text, Disk> = Map(),
+  pub readonly used_mib: UsedMib = 0,
+}
+
+pub Hypervisor is store.Row
+
+pub type Refusal =
+  | no_such_machine
+  | no_such_disk
+  | no_such_snapshot
+  | machine_exists
+  | disk_exists
+  | snapshot_exists
+  | machine_running
+  | machine_stopped
+  | disk_not_attached
+  | disk_attached
+  | machine_has_disks
+  | out_of_memory
+  | too_many_machines
+  | too_many_disks
+  | too_many_snapshots
+
+// Fails with a Refusal.
+pub fn Hypervisor.apply(edit self, call: Call) {
+  match call {
+    :create_machine(machine, memory) => @create_machine(machine, memory)
+    :delete_machine(machine) => @delete_machine(machine)
+    :start_machine(machine) => @start_machine(machine)
+    :stop_machine(machine) => @stop_machine(machine)
+    :set_memory(machine, memory) => @set_memory(machine, memory)
+    :create_disk(disk, size) => @create_disk(disk, size)
+    :delete_disk(disk) => @delete_disk(disk)
+    :attach_disk(machine, disk) => @attach_disk(machine, disk)
+    :detach_disk(machine, disk) => @detach_disk(machine, disk)
+    :take_snapshot(machine, snapshot) => @take_snapshot(machine, snapshot)
+    :restore_snapshot(machine, snapshot) => @restore_snapshot(machine, snapshot)
+    :delete_snapshot(machine, snapshot) => @delete_snapshot(machine, snapshot)
+  }
+}
+
+fn Hypervisor.condition_of(self, name: Name) -> Condition {
+  @machines.get(name)?.condition else fail Refusal.no_such_machine
+}
+
+// Every change to a machine's memory or power is made here, so that none overfills the host.
+fn Hypervisor.set_condition(edit self, name: Name, condition: Condition) {
+  needed = @used_mib - @condition_of(name).used_mib() + condition.used_mib()
+  if needed > host_memory_mib { fail Refusal.out_of_memory }
+  edit machine = @machines.get(name) else fail Refusal.no_such_machine
+  machine.condition = condition
+  @used_mib = needed
+}
+
+fn Hypervisor.create_machine(edit self, name: Name, memory_mib: MemoryMib) {
+  if @machines.has(name) { fail Refusal.machine_exists }
+  if @machines.size >= max_machines { fail Refusal.too_many_machines }
+  @machines[name] = Machine { condition: Condition { memory_mib, is_running: false } }
+}
+
+fn Hypervisor.delete_machine(edit self, name: Name) {
+  if @condition_of(name).is_running { fail Refusal.machine_running }
+  if @disks.any((_, disk) => disk.is_attached_to(name)) { fail Refusal.machine_has_disks }
+  _ = @machines.swap_remove(name)
+}
+
+fn Hypervisor.start_machine(edit self, name: Name) {
+  condition = @condition_of(name)
+  if condition.is_running { fail Refusal.machine_running }
+  @set_condition(name, Condition { ..condition, is_running: true })
+}
+
+fn Hypervisor.stop_machine(edit self, name: Name) {
+  condition = @condition_of(name)
+  if not condition.is_running { fail Refusal.machine_stopped }
+  @set_condition(name, Condition { ..condition, is_running: false })
+}
+
+fn Hypervisor.set_memory(edit self, name: Name, memory_mib: MemoryMib) {
+  @set_condition(name, Condition { ..@condition_of(name), memory_mib })
+}
+
+fn Disk.is_attached_to(self, name: Str) -> Bool { @machine is some(holder) and holder == name }
+
+fn Hypervisor.create_disk(edit self, name: Name, size_gib: DiskGib) {
+  if @disks.has(name) { fail Refusal.disk_exists }
+  if @disks.size >= max_disks { fail Refusal.too_many_disks }
+  @disks[name] = Disk { size_gib }
+}
+
+fn Hypervisor.delete_disk(edit self, name: Name) {
+  disk = @disks.get(name) else fail Refusal.no_such_disk
+  if disk.machine is not none { fail Refusal.disk_attached }
+  _ = @disks.swap_remove(name)
+}
+
+fn Hypervisor.attach_disk(edit self, machine: Name, name: Name) {
+  if not @machines.has(machine) { fail Refusal.no_such_machine }
+  edit disk = @disks.get(name) else fail Refusal.no_such_disk
+  if disk.machine is not none { fail Refusal.disk_attached }
+  disk.machine = machine
+}
+
+fn Hypervisor.detach_disk(edit self, machine: Name, name: Name) {
+  if not @machines.has(machine) { fail Refusal.no_such_machine }
+  edit disk = @disks.get(name) else fail Refusal.no_such_disk
+  if not disk.is_attached_to(machine) { fail Refusal.disk_not_attached }
+  disk.machine = none
+}
+
+fn Hypervisor.take_snapshot(edit self, name: Name, snapshot: Name) {
+  edit machine = @machines.get(name) else fail Refusal.no_such_machine
+  if machine.snapshots.has(snapshot) { fail Refusal.snapshot_exists }
+  if machine.snapshots.size >= max_snapshots_per_machine { fail Refusal.too_many_snapshots }
+  machine.snapshots[snapshot] = machine.condition
+}
+
+fn Hypervisor.restore_snapshot(edit self, name: Name, snapshot: Name) {
+  machine = @machines.get(name) else fail Refusal.no_such_machine
+  condition = machine.snapshots.get(snapshot) else fail Refusal.no_such_snapshot
+  @set_condition(name, condition)
+}
+
+fn Hypervisor.delete_snapshot(edit self, name: Name, snapshot: Name) {
+  edit machine = @machines.get(name) else fail Refusal.no_such_machine
+  if not machine.snapshots.has(snapshot) { fail Refusal.no_such_snapshot }
+  _ = machine.snapshots.swap_remove(snapshot)
+}
