@@ -29,6 +29,8 @@ pub type Hypervisor {
 
 pub Hypervisor is store.Row
 
+pub fn Hypervisor.new() -> Hypervisor { Hypervisor {} }
+
 pub type Refusal =
   | no_such_machine
   | no_such_disk
