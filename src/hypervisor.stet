@@ -26,6 +26,10 @@ pub type Hypervisor {
   pub readonly disks: Map<Text, Disk> = Map(),
   pub readonly used_mib: UsedMib = 0,
 }
+  // The running machines never have more memory between them than the host has.
+  claim @used_mib == @machines.values().sum(machine => machine.condition.used_mib())
+  // No disk is left attached to a machine that's gone.
+  claim every _, disk in @disks { if disk.machine is some(name) { @machines.has(name) } }
 
 pub Hypervisor is store.Row
 
@@ -50,6 +54,8 @@ pub type Refusal =
 
 // Fails with a Refusal.
 pub fn Hypervisor.apply(edit self, call: Call) {
+  claim if fails { identical(self, old self) }
+
   match call {
     :create_machine(machine, memory) => @create_machine(machine, memory)
     :delete_machine(machine) => @delete_machine(machine)

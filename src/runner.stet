@@ -14,12 +14,19 @@ pub type Run {
   pub readonly hypervisor: Hypervisor = Hypervisor(),
   pub readonly is_stopped: Bool = false,
 }
+  claim not @is_stopped or @mode is :stop_on_error
 
 pub Run is store.Row
 
 pub fn Run.new(mode: Mode) -> Run { Run { mode } }
 
 fn attempt(edit hypervisor: Hypervisor, line: [u8]) -> Outcome {
+  claim never panics
+  claim terminates
+  claim result is not :skipped
+  claim (result is :parse_error(_)) == not parses(line)
+  claim if result is not :ok { identical(hypervisor, old hypervisor) }
+
   call = calls.parse(line) catch error { return :parse_error(error) }
   hypervisor.apply(call) catch refusal { return :refused(refusal) }
   :ok
@@ -33,7 +40,80 @@ fn Run.step(edit self, line: [u8]) -> Outcome {
 }
 
 pub fn Run.advance(edit self, lines: [[u8]]) -> List<Outcome> {
+  claim result.size == lines.size and @mode == old @mode
+
+  // An entry is skipped exactly if the mode is stop-on-error and an earlier entry failed.
+  claim every at, outcome in result { (outcome is :skipped) == stops(old self, result[..at]) }
+  claim @is_stopped == stops(old self, result)
+
+  // Any other gets what its own line gives, after all of the lines before it.
+  claim every at, outcome in result {
+    outcome is :skipped or outcome == attempted(replay(old @hypervisor, lines[..at]), lines[at]).0
+  }
+
+  // The final state is that of the entries before the one that stopped the run, or of them all.
+  claim if old @is_stopped { identical(@hypervisor, old @hypervisor) }
+  claim if not @is_stopped { identical(@hypervisor, replay(old @hypervisor, lines)) }
+  claim every at, outcome in result {
+    if @mode is :stop_on_error and is_error(outcome) {
+      identical(@hypervisor, replay(old @hypervisor, lines[..at]))
+    }
+  }
+
   var outcomes = List<Outcome>()
-  for line in lines { outcomes.push(@step(line)) }
+  for done, line in lines {
+    invariant outcomes.size == done and @mode == old @mode
+    invariant every at, outcome in outcomes {
+      (outcome is :skipped) == stops(old self, outcomes[..at])
+    }
+
+    invariant @is_stopped == stops(old self, outcomes)
+    invariant every at, outcome in outcomes {
+      outcome is :skipped or outcome == attempted(replay(old @hypervisor, lines[..at]), lines[at]).0
+    }
+
+    invariant if old @is_stopped { identical(@hypervisor, old @hypervisor) }
+    invariant if not @is_stopped {
+      identical(@hypervisor, replay(old @hypervisor, lines[..done]))
+    }
+
+    invariant every at, outcome in outcomes {
+      if @mode is :stop_on_error and is_error(outcome) {
+        identical(@hypervisor, replay(old @hypervisor, lines[..at]))
+      }
+    }
+
+    outcomes.push(@step(line))
+  }
+
   outcomes
+}
+
+// The rest is only for the claims above.
+
+fn parses(line: [u8]) -> Bool {
+  _ = calls.parse(line) catch _ { return false }
+  true
+}
+
+fn attempted(take hypervisor: Hypervisor, line: [u8]) -> (Outcome, Hypervisor) {
+  claim never panics
+  claim terminates
+
+  var after = hypervisor
+  outcome = attempt(edit after, line)
+  (outcome, after)
+}
+
+// The state after attempting each line in turn, whatever happens.
+spec fn replay(start: Hypervisor, lines: [[u8]]) -> Hypervisor {
+  last = lines.last() else return start
+  attempted(replay(start, lines[..lines.size - 1]), last).1
+}
+
+spec fn is_error(outcome: Outcome) -> Bool { outcome is not :ok | :skipped }
+
+// Whether a run has stopped once its next entries have had these outcomes.
+spec fn stops(run: Run, outcomes: [Outcome]) -> Bool {
+  run.is_stopped or (run.mode is :stop_on_error and any outcome in outcomes { is_error(outcome) })
 }
