@@ -29,7 +29,9 @@ pub type Hypervisor {
   // The running machines never have more memory between them than the host has.
   claim @used_mib == @machines.values().sum(machine => machine.condition.used_mib())
   // No disk is left attached to a machine that's gone.
-  claim every _, disk in @disks { if disk.machine is some(name) { @machines.has(name) } }
+  claim every _, disk in @disks {
+    if disk.machine is some(name) { @machines.has(name) }
+  }
 
 pub Hypervisor is store.Row
 

@@ -7,12 +7,19 @@ import server/auth
 import server/config
 import server/http
 import server/members
+import server/private_rows
 import server/saved_state
+import ./access
 import ./accounts
+import ./batches
 import ./state { admin_role, database }
+
+// A team's rows can only be opened for someone who is in that team.
+claim never uses private_rows.read_as except [access.viewer_for]
 
 fn add_routes(edit router: http.Router<Text>) {
   accounts.add_routes(edit router)
+  batches.add_routes(edit router)
   router.health("/healthz", () => true)
 }
 
@@ -26,7 +33,7 @@ fn main() {
   system.private_file_modes()  // so that this machine's other users can't read what it saves
   host = settings.host("HOST") else "127.0.0.1"
   port = settings.port("PORT") else 8080
-  http_config = http.Config { max_body: 65_536, staff_role: admin_role }
+  http_config = http.Config { max_body: 65_536, staff_role: admin_role, logged_params: ["id"] }
   options = saved_state.Options { members: members.Options { token_transport: :cookie } }
 
   // Check the settings first, since opening the data may upgrade it, and that can't be undone.

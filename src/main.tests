@@ -2,7 +2,7 @@
 import server/access_test { Customer }
 import server/request_search
 import server/scenarios
-import ./scenes { admin, operator, set_team, sign_up }
+import ./scenes { admin, operator, set_team, sign_up, try_upload, upload }
 
 fn with_server(scenario: fn()) { scenarios.run(main, settings: scenes.settings, scenario) }
 
@@ -22,15 +22,60 @@ test "only an admin puts an operator in a team" with scenarios {
   })
 }
 
-// Creates one team. What follows finds each route by itself.
+test "a team shares its batches, which outlast a crash" with scenarios {
+  with_server(() => {
+    (ann, al, bo) = (operator("ann", "red"), operator("al", "red"), operator("bo", "blue"))
+    first = upload(ann, "stop_on_error", "create_disk a 1\n")
+    _ = upload(al, "continue", "")
+    scenarios.power_loss()
+    scenarios.start([])
+
+    expect al.get("{first}/upload").body == "create_disk a 1\n"
+    expect al.get(first).text_at("mode") == "stop_on_error"
+    newest = ann.get("/batches?limit=1")
+    expect newest.text_at("batches.0.name") == "al batch"
+      and newest.text_at("batches.0.mode") == "continue"
+    expect ann.get("/batches?from={newest.text_at("next")}").text_at("batches.0.name")
+      == "ann batch"
+
+    expect bo.get("/batches").int_at("batches.size") == 0
+    expect bo.get(first).status() == 404 and bo.delete(first).status() == 404
+    expect al.delete(first).status() == 204 and ann.get(first).status() == 404
+  })
+}
+
+test "an upload needs a team and a mode" with scenarios {
+  with_server(() => {
+    expect try_upload(sign_up("cy"), "continue", "").text_at("error") == "no_team"
+    ann = operator("ann", "red")
+    expect try_upload(ann, "sometimes", "").status() == 400
+    expect ann.post("/batches", "", :text).status() == 400
+  })
+}
+
+test "an upload that's repeated with its idempotency key is saved once" with scenarios {
+  with_server(() => {
+    ann = operator("ann", "red").with_header("idempotency-key", "k")
+    expect upload(ann, "continue", "a") == upload(ann, "continue", "a")
+    expect ann.get("/batches").int_at("batches.size") == 1
+  })
+}
+
+// Creates one team. The tests below find each route by themselves.
 fn set_up_team(name: Str) -> Customer {
   (owner, spare, root) = (operator(name, name), operator("{name}2", name), admin())
+  _ = upload(owner, "continue", "create_machine {name} 64\nnonsense\n")
   Customer {
     people: [owner],
     staff: [root],
     staff_only: ["/operators/*"],
     leavers: [(spare, root.new_request("PUT", "/operators/{name}2", `{"team":null}`))],
   }
+}
+
+test "each route keeps teams apart" with scenarios {
+  set_time_limit(5m)
+  access_test.run(with_server, set_up_team)
 }
 
 test "no sequence of requests breaks a rule" (seed: request_search.Seed) with scenarios {

@@ -54,7 +54,8 @@ pub fn Outcome.message(self) -> Str {
   }
 }
 
-// Returns the result file's lines for these outcomes. `first` is the number of the first one's entry.
+// Returns the result file's lines for these outcomes. `first` is the number of the first one's
+// entry.
 pub fn result_lines(first: Int, outcomes: [Outcome]) -> Text {
   var text = ""
   for at, outcome in outcomes {

@@ -1,5 +1,6 @@
 // Runs a batch's entries against its hypervisor. A batch may be run in any number of pieces.
 import json { Json }
+import server/http
 import server/store
 import ./calls
 import ./hypervisor { Hypervisor }
@@ -7,6 +8,7 @@ import ./outcomes { Outcome }
 
 pub type Mode = stop_on_error | continue_on_error
 pub Mode is Json { continue_on_error as "continue" }
+pub Mode is http.Query { continue_on_error as "continue" }
 
 // All that one piece of a batch leaves for the next.
 pub type Run {

@@ -22,3 +22,14 @@ pub fn operator(name: Str, team: Str) -> TestClient {
   expect set_team(admin(), name, team).status() == 204
   client
 }
+
+pub fn try_upload(client: TestClient, mode: Str, contents: Str) -> Reply {
+  client.post("/batches?mode={mode}&name={client.name}+batch", contents, :text)
+}
+
+// Returns the new batch's path.
+pub fn upload(client: TestClient, mode: Str, contents: Str) -> Text {
+  reply = try_upload(client, mode, contents)
+  expect reply.status() == 201
+  "/batches/{reply.text_at("id")}"
+}

@@ -1,0 +1,34 @@
+// Who may do what. An operator may do anything with their team's batches, and nothing with others.
+import error
+import server/http
+import server/private_rows { Private, Reader }
+import ./batch { Batch }
+import ./state { BatchKey, State }
+
+// The right to read one team's rows.
+pub check Viewer { reader: Reader }
+
+// This looks up the team each time, so someone who is taken out of it loses access at once.
+pub fn viewer_for(state: State, caller: http.SignedIn<Text>) -> Viewer {
+  claim if succeeds {
+    state.teams.row(caller.id) is some(team) and result.reader.owner == team
+  }
+
+  team = state.teams.get(caller.id)
+    else fail error.forbidden("an admin has to put you in a team first", code: "no_team")
+  Viewer { reader: private_rows.read_as(team) }
+}
+
+pub fn Viewer.team(self) -> Str { @reader.owner }
+
+pub fn Viewer.key(self, id: Str) -> BatchKey { (@team(), id) }
+
+// Opens a row that was found under this viewer's team.
+pub fn Viewer.open<T>(self, stored: Private<T>) -> read T {
+  stored.read(@reader) else panic("a row belongs to the team in its key")
+}
+
+// Another team's batch gets 404, as if it didn't exist.
+pub fn batch(state: State, viewer: Viewer, id: Str) -> Batch {
+  viewer.open(error.found(state.batches.get(viewer.key(id))))
+}
