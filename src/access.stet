@@ -19,6 +19,9 @@ pub fn viewer_for(state: State, caller: http.SignedIn<Text>) -> Viewer {
   Viewer { reader: private_rows.read_as(team) }
 }
 
+// For the worker that runs one of this team's batches. package.stet keeps routes from calling it.
+pub fn worker_for(team: Str) -> Viewer { Viewer { reader: private_rows.read_as(team) } }
+
 pub fn Viewer.team(self) -> Str { @reader.owner }
 
 pub fn Viewer.key(self, id: Str) -> BatchKey { (@team(), id) }

@@ -1,14 +1,70 @@
 // A batch as it's stored, and as an operator sees it.
 import json { Json }
 import server/attachments { File }
+import ./outcomes { Outcome }
 import ./runner { Mode }
+
+pub const max_entries = 1_000_000
 
 pub type BatchName = Text where it.size <= 200, "can be at most 200 bytes"
 
-pub data Batch { name: BatchName, mode: Mode, uploaded_at: Moment, upload: File }
+pub type Stage =
+  | queued  // Its entries haven't been counted yet.
+  | running
+  | finished
+  | too_large  // It has over `max_entries`, so none is run.
 
-pub data Summary is Json { id: Text, name: Text, mode: Mode, uploaded_at: Moment, bytes: Int }
+// How the entries that have been run so far ended.
+pub data Tally is Json { ok: Size = 0, failed: Size = 0, skipped: Size = 0 }
+
+pub fn Tally.done(self) -> Int { @ok + @failed + @skipped }
+
+pub fn Tally.add(edit self, outcomes: [Outcome]) {
+  @ok += outcomes.count(outcome => outcome is :ok)
+  @failed += outcomes.count(outcome => outcome.is_failure())
+  @skipped += outcomes.count(outcome => outcome is :skipped)
+}
+
+pub data Batch {
+  name: BatchName,
+  mode: Mode,
+  uploaded_at: Moment,
+  upload: File,
+  stage: Stage = :queued,
+  entries: Size = 0,
+  bytes_done: Size = 0,  // where the next entry starts in the upload
+  tally: Tally = Tally {},
+}
+
+pub fn Batch.is_over(self) -> Bool { @stage is :finished | :too_large }
+
+// The outcomes of the entries that one turn ran.
+pub data Piece { outcomes: List<Outcome> }
+
+pub data Summary {
+  id: Text,
+  name: Text,
+  mode: Mode,
+  uploaded_at: Moment,
+  bytes: Int,
+  stage: Text,
+  entries: Int?,
+  done: Int,
+  tally: Tally,
+}
+
+pub Summary is Json { writes_null = true }
 
 pub fn Batch.summary(self, id: Str) -> Summary {
-  Summary { id, name: @name, mode: @mode, uploaded_at: @uploaded_at, bytes: @upload.blob.size }
+  Summary {
+    id,
+    name: @name,
+    mode: @mode,
+    uploaded_at: @uploaded_at,
+    bytes: @upload.blob.size,
+    stage: @stage.name,
+    entries: if @stage is :queued { none } else { @entries },
+    done: @tally.done(),
+    tally: @tally,
+  }
 }

@@ -13,6 +13,7 @@ import ./state { database, State }
 
 pub const max_upload_bytes = 64 << 20
 const max_batches_per_team = 1000
+const max_unfinished_per_team = 100
 const max_bytes_per_team = 1 << 30
 
 pub fn add_routes(edit router: http.Router<Text>) {
@@ -56,6 +57,14 @@ fn check_quota(state: State, team: Str, bytes_used: Int) {
   if state.batches.count_under(team) >= max_batches_per_team or bytes_used >= max_bytes_per_team {
     fail error.forbidden("your team's storage is full, so delete some batches", code: "over_quota")
   }
+
+  if state.batches.count_by(it => it.unfinished, team) >= max_unfinished_per_team {
+    fail error.new(
+      429,
+      "wait for some of your team's batches to finish",
+      code: "too_many_unfinished",
+    )
+  }
 }
 
 type PageSize = Int where 1 <= it <= 200
@@ -87,7 +96,7 @@ fn delete(caller: SignedIn<Text>, request: Request, id: Str) -> Response {
   database.write(request, caller, (state, _) => {
     viewer = access.viewer_for(state, caller)
     _ = access.batch(state, viewer, id)  // This fails unless the team has such a batch.
-    state.batches.remove(viewer.key(id))
+    state.remove_batch(viewer.key(id))
     http.empty(204)
   })
 }

@@ -12,14 +12,21 @@ import server/saved_state
 import ./access
 import ./accounts
 import ./batches
+import ./scheduler
 import ./state { admin_role, database }
 
-// A team's rows can only be opened for someone who is in that team.
-claim never uses private_rows.read_as except [access.viewer_for]
+// A team's rows can only be opened for someone who is in that team, for a worker, or to check
+// the store's rules.
+claim never uses private_rows.read_as except [
+  access.viewer_for,
+  access.worker_for,
+  state.State.rules,
+]
 
 fn add_routes(edit router: http.Router<Text>) {
   accounts.add_routes(edit router)
   batches.add_routes(edit router)
+  router.background(scheduler.run)
   router.health("/healthz", () => true)
 }
 

@@ -33,3 +33,9 @@ pub fn upload(client: TestClient, mode: Str, contents: Str) -> Text {
   expect reply.status() == 201
   "/batches/{reply.text_at("id")}"
 }
+
+// Waits for the batch to finish, and returns its summary.
+pub fn finished(client: TestClient, path: Str) -> Reply {
+  expect scenarios.becomes_true(5m, () => client.get(path).text_at("stage") == "finished")
+  client.get(path)
+}

@@ -2,7 +2,8 @@
 import server/private_rows { Private }
 import server/saved_state { Tx }
 import server/store
-import ./batch { Batch }
+import ./batch { Batch, Piece }
+import ./runner { Run }
 
 pub const admin_role = 1
 
@@ -16,33 +17,81 @@ pub type Team = Text
 // A batch's team and its id.
 pub type BatchKey = (Text, Text)
 
+pub data BatchIndexes { unfinished: store.Index<Text> }  // by team
+
+pub BatchIndexes is store.Indexes<BatchKey, Private<Batch>> {
+  fn add_keys(edit self, key: BatchKey, stored: Private<Batch>) {
+    if not stored.read_for_index(@unfinished).is_over() { @unfinished.add(key.0) }
+  }
+}
+
 pub type State {
-  pub teams: store.Table<Text, Text> = store.Table(),  // each operator's team, by their member id
-  pub batches: store.Table<BatchKey, Private<Batch>> = store.Table(),
+  // Each operator's team, by their member id.
+  pub teams: store.Table<Text, Text> = store.Table(),
+  pub batches: store.Table<BatchKey, Private<Batch>, store.InMemory, BatchIndexes> = store.Table(),
+  // Where each batch's last turn left its hypervisor.
+  pub runs: store.Table<BatchKey, Private<Run>> = store.Table(),
+  // Each batch's outcomes, by its key and then the number of the piece's first entry.
+  pub pieces: store.Table<(Text, Text, Int), Private<Piece>> = store.Table(),
 }
 
 pub State is store.Tables
 
 pub const database = saved_state.Database<State>.new()
 
+pub fn State.unfinished(self) -> List<BatchKey> { @batches.all_by(it => it.unfinished).keys() }
+
+pub fn State.remove_batch(edit self, key: BatchKey) {
+  @batches.remove(key)
+  @runs.remove(key)
+  _ = @pieces.remove_range(:under(key))
+}
+
 pub State is saved_state.Stored {
   keeps_members = true
   keeps_files = true
 
   fn rules(before: State, after: State, edit tx: Tx) {
-    State { teams, batches } = after  // A new table won't compile until it's listed here.
+    State { teams, batches, runs, pieces } = after  // A new table won't compile until it's here.
 
     by_admin = teams.all_changes(before.teams, (_, _, _) => tx.role >= admin_role)
     tx.guard_rule("only an admin changes who is in a team", by_admin)
 
+    is_worker = tx.user_id.is_empty()
     own_team = before.teams.get(tx.user_id)
-    only_own = batches.all_changes(before.batches, ((team, _), _, _) => own_team == some(team))
-    tx.guard_rule("an operator changes only their own team's batches", only_own)
+    only_own = batches.all_changes(before.batches, ((team, _), was, now) => {
+      if was is none or now is none { own_team == some(team) } else { is_worker }
+    })
 
-    true_owner = batches.all_changes(
-      before.batches,
-      ((team, _), _, row) => row is none or row?.owner == some(team),
-    )
-    tx.guard_rule("a batch belongs to the team in its key", true_owner)
+    tx.guard_rule("only its team adds or deletes a batch, and only a worker edits it", only_own)
+
+    true_owner = batches.all_changes(before.batches, ((team, _), _, row) => is_owned(row, team))
+      and runs.all_changes(before.runs, ((team, _), _, row) => is_owned(row, team))
+      and pieces.all_changes(before.pieces, ((team, _, _), _, row) => is_owned(row, team))
+    tx.guard_rule("a row belongs to the team in its key", true_owner)
+
+    is_final = pieces.all_changes(before.pieces, ((team, id, _), was, now) => {
+      if batches.has((team, id)) { was is none } else { now is none }
+    })
+
+    tx.guard_rule("a batch's outcomes never change", is_final)
+
+    is_complete = batches.all_changes(before.batches, (key, _, row) => {
+      stored = row else return true
+      reader = private_rows.read_as(stored.owner)
+      batch = stored.read(reader) else return false
+      if batch.stage is not :finished { return true }
+      var next = 1
+      for piece in pieces.all().under(key) {
+        if piece.key().2 != next { return false }
+        next += piece.value().read(reader)?.outcomes.size else return false
+      }
+
+      next - 1 == batch.entries == batch.tally.done()
+    })
+
+    tx.guard_rule("a finished batch has exactly one outcome for each entry", is_complete)
   }
 }
+
+fn is_owned<T>(row: Private<T>?, team: Str) -> Bool { row is none or row?.owner == some(team) }

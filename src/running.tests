@@ -1,0 +1,105 @@
+// Scenes of batches being run, on a simulated network, disk and clock.
+import tasks
+import server/scenarios { Reply, becomes_true, set_disk_fault, stored_rows, wait }
+import ./main
+import ./scenes { finished, operator, upload }
+
+with scenarios
+
+fn with_server(scene: fn()) { scenarios.run(main.main, settings: scenes.settings, scene) }
+
+// Pads a line with spaces, so that a few lines take several turns.
+fn wide(line: Str) -> Text { "{line.pad_end(40_000)}\n" }
+
+// Its first turn has two entries, and so does its second. The last entry needs the first.
+fn three_turns() -> Text {
+  lines = [
+    "create_machine a 64",
+    "create_disk d 1",
+    "start_machine a",
+    "start_machine a",
+    "attach_disk a d",
+  ]
+  lines.map(wide).join("")
+}
+
+fn tally(summary: Reply) -> List<Int> {
+  ["ok", "failed", "skipped"].map(name => summary.int_at("tally.{name}"))
+}
+
+test "a batch keeps its state and its stop from one turn to the next" {
+  with_server(() => {
+    ann = operator("ann", "red")
+    expect tally(finished(ann, upload(ann, "continue", three_turns()))) == [4, 1, 0]
+    expect tally(finished(ann, upload(ann, "stop_on_error", three_turns()))) == [3, 1, 1]
+  })
+}
+
+test "every line is an entry, however long it is and however the file ends" {
+  with_server(() => {
+    ann = operator("ann", "red")
+    cases: List<(Text, Int)> = [
+      ("", 0),
+      ("\n", 1),
+      ("a", 1),
+      ("a\r\n\r\nb\r\n", 3),
+      ("{"a".repeat(200_000)}\nb", 2),
+      ("{"a".repeat(65_534)}\n\n\n", 3),
+      ("{"a".repeat(65_535)}\n", 1),
+      ("{"a".repeat(65_536)}\n\n", 2),
+    ]
+    for (contents, entries) in cases {
+      summary = finished(ann, upload(ann, "continue", contents))
+      expect summary.int_at("entries") == entries and tally(summary) == [0, entries, 0]
+    }
+  })
+}
+
+test "a batch of over a million entries isn't run" {
+  with_server(() => {
+    ann = operator("ann", "red")
+    path = upload(ann, "continue", "\n".repeat(1_000_001))
+    expect becomes_true(1m, () => ann.get(path).text_at("stage") == "too_large")
+    expect ann.get(path).int_at("done") == 0
+  })
+}
+
+test "a batch waits out a full disk" {
+  with_server(() => {
+    ann = operator("ann", "red")
+    set_disk_fault(:slow(1s))
+    path = upload(ann, "continue", three_turns())
+    set_disk_fault(:full)
+    wait(1m)
+    expect ann.get(path).text_at("stage") != "finished"
+    set_disk_fault(:ok)
+    expect tally(finished(ann, path)) == [4, 1, 0]
+  })
+}
+
+test "a batch that's deleted while it runs leaves nothing behind" {
+  with_server(() => {
+    ann = operator("ann", "red")
+    simulate(only: [], () => {
+      path = upload(ann, "continue", three_turns())
+      wait(each(0ms, 20ms, 50ms))
+      expect ann.delete(path).status() == 204
+      wait(5s)
+    })
+
+    expect ["batches", "runs", "pieces"].all(name => stored_rows(name).is_empty())
+  })
+}
+
+test "one team's many long batches don't hold up another's" {
+  with_server(() => {
+    (ann, bo) = (operator("ann", "red"), operator("bo", "blue"))
+    set_disk_fault(:slow(100ms))  // Otherwise a turn takes almost no simulated time.
+    long = wide("nonsense").repeat(20)
+    paths = tasks.map_index(24, _ => upload(ann, "continue", long))
+    expect tally(finished(bo, upload(bo, "continue", long))) == [0, 20, 0]
+
+    // If batches took turns, and not teams, Ann's would all be as far along as Bo's.
+    expect paths.sum(path => ann.get(path).int_at("done")) < 24 * 20 / 2
+  })
+}
