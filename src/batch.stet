@@ -1,4 +1,5 @@
 // A batch as it's stored, and as an operator sees it.
+import error
 import json { Json }
 import server/attachments { File }
 import ./outcomes { Outcome }
@@ -8,11 +9,21 @@ pub const max_entries = 1_000_000
 
 pub type BatchName = Text where it.size <= 200, "can be at most 200 bytes"
 
+pub data Reports { results: File, state: File }
+
 pub type Stage =
   | queued  // Its entries haven't been counted yet.
   | running
-  | finished
+  | reporting(state: File)  // Every entry has been run, and the result file is still to be written.
+  | finished(Reports)
   | too_large  // It has over `max_entries`, so none is run.
+
+table stage_name(stage: Stage) -> Str {
+  :queued                   => "queued"
+  :running or :reporting(_) => "running"
+  :finished(_)              => "finished"
+  :too_large                => "too_large"
+}
 
 // How the entries that have been run so far ended.
 pub data Tally is Json { ok: Size = 0, failed: Size = 0, skipped: Size = 0 }
@@ -36,7 +47,19 @@ pub data Batch {
   tally: Tally = Tally {},
 }
 
-pub fn Batch.is_over(self) -> Bool { @stage is :finished | :too_large }
+pub fn Batch.is_over(self) -> Bool { @stage is :finished(_) | :too_large }
+
+pub fn Batch.reports(self) -> Reports {
+  match @stage {
+    :finished(reports) => reports
+    :too_large => fail error.conflict(
+      "the batch has over {max_entries} entries, so it wasn't run",
+      code: "too_large",
+    )
+    :queued | :running | :reporting(_) =>
+      fail error.conflict("the batch hasn't finished", code: "not_finished")
+  }
+}
 
 // The outcomes of the entries that one turn ran.
 pub data Piece { outcomes: List<Outcome> }
@@ -62,7 +85,7 @@ pub fn Batch.summary(self, id: Str) -> Summary {
     mode: @mode,
     uploaded_at: @uploaded_at,
     bytes: @upload.blob.size,
-    stage: @stage.name,
+    stage: stage_name(@stage),
     entries: if @stage is :queued { none } else { @entries },
     done: @tally.done(),
     tally: @tally,

@@ -12,9 +12,15 @@ import ./runner { Mode }
 import ./state { database, State }
 
 pub const max_upload_bytes = 64 << 20
+
+// These are only checked at an upload, so that a batch that was accepted can always save its
+// results.
 const max_batches_per_team = 1000
 const max_unfinished_per_team = 100
 const max_bytes_per_team = 1 << 30
+
+// The store's own limit has room for a team's quota, and the results of all its unfinished batches.
+pub const file_limits = attachments.Options { max_bytes_per_owner: 16 << 30 }
 
 pub fn add_routes(edit router: http.Router<Text>) {
   router.with(
@@ -26,6 +32,8 @@ pub fn add_routes(edit router: http.Router<Text>) {
   router.read("GET /batches/:id", show)
   router.write("DELETE /batches/:id", delete)
   router.stream("GET /batches/:id/upload", send_upload)
+  router.stream("GET /batches/:id/results", send_results)
+  router.stream("GET /batches/:id/state", send_state)
 }
 
 data NewBatch is http.Query { mode: Mode, name: BatchName = "" }
@@ -104,4 +112,28 @@ fn delete(caller: SignedIn<Text>, request: Request, id: Str) -> Response {
 fn send_upload(caller: SignedIn<Text>, edit out: http.Stream, request: Request, id: Str) {
   file = find(caller, request, id).upload
   attachments.send(request, database.upload_folder(), file, "text/plain", "{id}.txt", edit out)
+}
+
+fn send_results(caller: SignedIn<Text>, edit out: http.Stream, request: Request, id: Str) {
+  file = find(caller, request, id).reports().results
+  attachments.send(
+    request,
+    database.upload_folder(),
+    file,
+    "text/tab-separated-values",
+    "{id}.results.tsv",
+    edit out,
+  )
+}
+
+fn send_state(caller: SignedIn<Text>, edit out: http.Stream, request: Request, id: Str) {
+  file = find(caller, request, id).reports().state
+  attachments.send(
+    request,
+    database.upload_folder(),
+    file,
+    "application/json",
+    "{id}.state.json",
+    edit out,
+  )
 }

@@ -41,7 +41,10 @@ fn main() {
   host = settings.host("HOST") else "127.0.0.1"
   port = settings.port("PORT") else 8080
   http_config = http.Config { max_body: 65_536, staff_role: admin_role, logged_params: ["id"] }
-  options = saved_state.Options { members: members.Options { token_transport: :cookie } }
+  options = saved_state.Options {
+    members: members.Options { token_transport: :cookie },
+    files: batches.file_limits,
+  }
 
   // Check the settings first, since opening the data may upgrade it, and that can't be undone.
   http_config.validate(host)

@@ -64,7 +64,7 @@ test "an upload that's repeated with its idempotency key is saved once" with sce
 // Creates one team. The tests below find each route by themselves.
 fn set_up_team(name: Str) -> Customer {
   (owner, spare, root) = (operator(name, name), operator("{name}2", name), admin())
-  _ = upload(owner, "continue", "create_machine {name} 64\nnonsense\n")
+  _ = scenes.finished(owner, upload(owner, "continue", "create_machine {name} 64\nnonsense\n"))
   Customer {
     people: [owner],
     staff: [root],

@@ -35,6 +35,51 @@ test "a batch keeps its state and its stop from one turn to the next" {
   })
 }
 
+const stopped_results = "1\t0\tok\tDone\n2\t0\tok\tDone\n3\t0\tok\tDone\n"
+  + "4\t5\twrong_state\tThe machine is running\n5\t1\tskipped\tAn earlier entry failed\n"
+
+const stopped_state = `{"used_memory_mib":64,`
+  + `"machines":[{"name":"a","memory_mib":64,"running":true,"snapshots":[]}],`
+  + `"disks":[{"name":"d","size_gib":1}]}`
+  + "\n"
+
+// This runs many times, with a crash, a power loss, a full disk or a failed sync at each write.
+test "whatever fails, an accepted batch is run, and each entry is applied once" {
+  with_server(() => {
+    ann = operator("ann", "red")
+    with_key = ann.with_header("idempotency-key", "k")
+    reply = simulate(() => {
+      sent = scenes.try_upload(with_key, "stop_on_error", three_turns())
+      wait(2s)
+      sent
+    })
+
+    if reply.end is :status(201) { _ = finished(ann, "/batches/{reply.text_at("id")}") }
+    path = upload(with_key, "stop_on_error", three_turns())
+    expect tally(finished(ann, path)) == [3, 1, 1]
+    expect ann.get("{path}/results").body == stopped_results
+    expect ann.get("{path}/state").body == stopped_state
+    expect ann.get("/batches").int_at("batches.size") == 1
+  })
+}
+
+test "batches that run at the same time each have their own hypervisor" {
+  with_server(() => {
+    clients = [operator("ann", "red"), operator("al", "red"), operator("bo", "blue")]
+    paths = simulate(only: [], () => {
+      uploaded = tasks.map(clients, client => upload(client, "stop_on_error", three_turns()))
+      wait(2s)
+      uploaded
+    })
+
+    for at, client in clients {
+      _ = finished(client, paths[at])
+      expect client.get("{paths[at]}/results").body == stopped_results
+      expect client.get("{paths[at]}/state").body == stopped_state
+    }
+  })
+}
+
 test "every line is an entry, however long it is and however the file ends" {
   with_server(() => {
     ann = operator("ann", "red")
@@ -49,7 +94,9 @@ test "every line is an entry, however long it is and however the file ends" {
       ("{"a".repeat(65_536)}\n\n", 2),
     ]
     for (contents, entries) in cases {
-      summary = finished(ann, upload(ann, "continue", contents))
+      path = upload(ann, "continue", contents)
+      summary = finished(ann, path)
+      expect ann.get("{path}/results").body.count("\n") == entries
       expect summary.int_at("entries") == entries and tally(summary) == [0, entries, 0]
     }
   })
@@ -61,6 +108,7 @@ test "a batch of over a million entries isn't run" {
     path = upload(ann, "continue", "\n".repeat(1_000_001))
     expect becomes_true(1m, () => ann.get(path).text_at("stage") == "too_large")
     expect ann.get(path).int_at("done") == 0
+    expect ann.get("{path}/results").text_at("error") == "too_large"
   })
 }
 
@@ -72,6 +120,7 @@ test "a batch waits out a full disk" {
     set_disk_fault(:full)
     wait(1m)
     expect ann.get(path).text_at("stage") != "finished"
+    expect ann.get("{path}/results").text_at("error") == "not_finished"
     set_disk_fault(:ok)
     expect tally(finished(ann, path)) == [4, 1, 0]
   })
@@ -88,6 +137,7 @@ test "a batch that's deleted while it runs leaves nothing behind" {
     })
 
     expect ["batches", "runs", "pieces"].all(name => stored_rows(name).is_empty())
+    expect becomes_true(1m, () => scenarios.count_files_containing("create_disk d 1") == 0)
   })
 }
 

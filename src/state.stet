@@ -29,7 +29,7 @@ pub type State {
   // Each operator's team, by their member id.
   pub teams: store.Table<Text, Text> = store.Table(),
   pub batches: store.Table<BatchKey, Private<Batch>, store.InMemory, BatchIndexes> = store.Table(),
-  // Where each batch's last turn left its hypervisor.
+  // Where each running batch's last turn left its hypervisor.
   pub runs: store.Table<BatchKey, Private<Run>> = store.Table(),
   // Each batch's outcomes, by its key and then the number of the piece's first entry.
   pub pieces: store.Table<(Text, Text, Int), Private<Piece>> = store.Table(),
@@ -80,7 +80,7 @@ pub State is saved_state.Stored {
       stored = row else return true
       reader = private_rows.read_as(stored.owner)
       batch = stored.read(reader) else return false
-      if batch.stage is not :finished { return true }
+      if batch.stage is not :finished(_) { return true }
       var next = 1
       for piece in pieces.all().under(key) {
         if piece.key().2 != next { return false }

@@ -1,7 +1,7 @@
 // These tests break each rule in `State.rules` on purpose. The routes never do, so nothing else
 // would notice if a rule were weakened or removed.
 import server/attachments
-import ./batch { Tally }
+import ./batch { Reports, Tally }
 import ./outcomes { Outcome }
 
 const red_key: BatchKey = ("red", "1")
@@ -70,7 +70,8 @@ test "a batch's outcomes never change" {
 // Adds two outcomes, which start at entry `first`, and marks the batch as finished.
 fn finish(edit state: State, first: Int, entries: Size) {
   state.pieces.put(("red", "1", first), piece([:ok, :ok]))
-  batch = Batch { ..new_batch(), stage: :finished, entries, tally: Tally { ok: entries } }
+  reports = Reports { results: attachments.fake_file(), state: attachments.fake_file() }
+  batch = Batch { ..new_batch(), stage: :finished(reports), entries, tally: Tally { ok: entries } }
   state.batches.put(red_key, Private("red", batch))
 }
 
