@@ -3,6 +3,7 @@ import error
 import server/http
 import server/private_rows { Private, Reader }
 import ./batch { Batch }
+import ./outcomes { Outcome }
 import ./state { BatchKey, State }
 
 // The right to read one team's rows.
@@ -34,4 +35,26 @@ pub fn Viewer.open<T>(self, stored: Private<T>) -> read T {
 // Another team's batch gets 404, as if it didn't exist.
 pub fn batch(state: State, viewer: Viewer, id: Str) -> Batch {
   viewer.open(error.found(state.batches.get(viewer.key(id))))
+}
+
+// Returns up to `limit` of a batch's saved outcomes, starting after entry number `after`.
+pub fn outcomes(state: State, viewer: Viewer, id: Str, after: Size, limit: Size) -> List<Outcome> {
+  key = viewer.key(id)
+  holding_next =
+    state.pieces.all().under(key).through((key.0, key.1, after + 1)).reversed().limit(1)
+  [start] = holding_next.keys() else return []
+
+  var found = List<Outcome>()
+  for row in state.pieces.all().under(key).from(start) {
+    stored = row.value()
+    piece = viewer.open(stored).outcomes
+    passed = after + found.size + 1 - row.key().2
+    if passed < piece.size {
+      found.extend(piece[passed..].first_items(limit - found.size))
+    }
+
+    if found.size == limit { break }
+  }
+
+  found
 }

@@ -7,6 +7,7 @@ import ./runner { Mode }
 
 pub const max_entries = 1_000_000
 
+pub type EntryCount = Int where 0 <= it <= max_entries
 pub type BatchName = Text where it.size <= 200, "can be at most 200 bytes"
 
 pub data Reports { results: File, state: File }

@@ -12,6 +12,7 @@ import server/saved_state
 import ./access
 import ./accounts
 import ./batches
+import ./progress
 import ./scheduler
 import ./state { admin_role, database }
 
@@ -26,6 +27,7 @@ claim never uses private_rows.read_as except [
 fn add_routes(edit router: http.Router<Text>) {
   accounts.add_routes(edit router)
   batches.add_routes(edit router)
+  progress.add_routes(edit router)
   router.background(scheduler.run)
   router.health("/healthz", () => true)
 }

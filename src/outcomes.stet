@@ -1,4 +1,5 @@
 // How an entry can end, and the status code and message that an operator gets for it.
+import json { Json }
 import ./calls { ParseError }
 import ./hypervisor { Refusal }
 
@@ -52,6 +53,14 @@ pub fn Outcome.message(self) -> Str {
     :parse_error(error) => error.message
     :refused(refusal) => explain(refusal).1
   }
+}
+
+// A line of the result file, as JSON.
+pub data Entry is Json { entry: Int, code: Int, status: Status, message: Text }
+
+pub fn Entry.new(number: Int, outcome: Outcome) -> Entry {
+  status = outcome.status()
+  Entry { entry: number, code: status.code, status, message: outcome.message() }
 }
 
 // Returns the result file's lines for these outcomes. `first` is the number of the first one's

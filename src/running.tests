@@ -2,26 +2,11 @@
 import tasks
 import server/scenarios { Reply, becomes_true, set_disk_fault, stored_rows, wait }
 import ./main
-import ./scenes { finished, operator, upload }
+import ./scenes { finished, operator, three_turns, upload, wide }
 
 with scenarios
 
 fn with_server(scene: fn()) { scenarios.run(main.main, settings: scenes.settings, scene) }
-
-// Pads a line with spaces, so that a few lines take several turns.
-fn wide(line: Str) -> Text { "{line.pad_end(40_000)}\n" }
-
-// Its first turn has two entries, and so does its second. The last entry needs the first.
-fn three_turns() -> Text {
-  lines = [
-    "create_machine a 64",
-    "create_disk d 1",
-    "start_machine a",
-    "start_machine a",
-    "attach_disk a d",
-  ]
-  lines.map(wide).join("")
-}
 
 fn tally(summary: Reply) -> List<Int> {
   ["ok", "failed", "skipped"].map(name => summary.int_at("tally.{name}"))

@@ -39,3 +39,18 @@ pub fn finished(client: TestClient, path: Str) -> Reply {
   expect scenarios.becomes_true(5m, () => client.get(path).text_at("stage") == "finished")
   client.get(path)
 }
+
+// Pads a line with spaces, so that a few lines take several turns.
+pub fn wide(line: Str) -> Text { "{line.pad_end(40_000)}\n" }
+
+// Its first turn has two entries, and so does its second. The last entry needs the first.
+pub fn three_turns() -> Text {
+  lines = [
+    "create_machine a 64",
+    "create_disk d 1",
+    "start_machine a",
+    "start_machine a",
+    "attach_disk a d",
+  ]
+  lines.map(wide).join("")
+}

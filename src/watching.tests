@@ -1,0 +1,79 @@
+// Scenes of operators following their batches.
+import server/scenarios { OpenStream, Reply, set_disk_fault }
+import ./main
+import ./scenes { admin, finished, operator, set_team, three_turns, upload }
+
+with scenarios
+
+fn with_server(scene: fn()) { scenarios.run(main.main, settings: scenes.settings, scene) }
+
+// Reads a stream to its end.
+fn events_of(stream: OpenStream) -> List<Reply> {
+  events = stream.read_for(1m)
+  _ = stream.wait_for_close(1s)
+  events
+}
+
+fn named(events: [Reply], name: Str) -> List<Reply> {
+  events.filter(event => event.header("event") == name)
+}
+
+test "an open stream gets each entry once, in order, as the batch runs" {
+  with_server(() => {
+    ann = operator("ann", "red")
+    set_disk_fault(:slow(1s))
+    events = events_of(ann.stream("{upload(ann, "stop_on_error", three_turns())}/events"))
+
+    entries = named(events, "entry").map(event => (event.int_at("entry"), event.text_at("status")))
+    expect entries == [(1, "ok"), (2, "ok"), (3, "ok"), (4, "wrong_state"), (5, "skipped")]
+    expect named(events, "batch").map(event => event.int_at("done")) == [0, 0, 2, 4, 5, 5]
+    expect events.last()?.header("event") == "end"
+  })
+}
+
+test "a stream resumes after the last entry that it sent" {
+  with_server(() => {
+    ann = operator("ann", "red")
+    path = upload(ann, "continue", "\n".repeat(250))
+    _ = finished(ann, path)
+
+    resumed = events_of(ann.with_header("last-event-id", "7").stream("{path}/events?after=3"))
+    expect named(resumed, "entry").map(event => event.int_at("entry"))
+      == List.filled_by(243, i => i + 8)
+    expect named(events_of(ann.stream("{path}/events?after=249")), "entry").size == 1
+    expect ann.with_header("last-event-id", "-1").get("{path}/events").status() == 400
+  })
+}
+
+test "a stream ends when its operator is moved to another team" {
+  with_server(() => {
+    (ann, root) = (operator("ann", "red"), admin())
+    set_disk_fault(:slow(1s))
+    stream = ann.stream("{upload(ann, "continue", three_turns().repeat(4))}/events")
+    expect set_team(root, "ann", "blue").status() == 204
+    events = events_of(stream)
+    expect named(events, "entry").size <= 2 and named(events, "end").is_empty()
+  })
+}
+
+test "any page of entries agrees with the result file, across turns" {
+  with_server(() => {
+    ann = operator("ann", "red")
+    path = upload(ann, "stop_on_error", three_turns())
+    _ = finished(ann, path)
+    file = ann.get("{path}/results").body
+    lines = file.lines()
+    for after in 0..8 {
+      for limit in 1..7 {
+        page = ann.get("{path}/entries?after={after}&limit={limit}")
+        shown = List.filled_by(page.int_at("entries.size"), i => {
+          ["entry", "code", "status", "message"]
+            .map(name => page.text_at("entries.{i}.{name}"))
+            .join("\t")
+        })
+
+        expect shown.join("\n") == lines[min(after, 5)..min(after + limit, 5)].join("\n")
+      }
+    }
+  })
+}
