@@ -12,6 +12,7 @@ import server/saved_state
 import ./access
 import ./accounts
 import ./batches
+import ./compare
 import ./progress
 import ./scheduler
 import ./state { admin_role, database }
@@ -28,6 +29,7 @@ fn add_routes(edit router: http.Router<Text>) {
   accounts.add_routes(edit router)
   batches.add_routes(edit router)
   progress.add_routes(edit router)
+  compare.add_routes(edit router)
   router.background(scheduler.run)
   router.health("/healthz", () => true)
 }

@@ -69,7 +69,12 @@ test "an upload that's repeated with its idempotency key is saved once" with sce
 // Creates one team. The tests below find each route by themselves.
 fn set_up_team(name: Str) -> Customer {
   (owner, spare, root) = (operator(name, name), operator("{name}2", name), admin())
-  _ = scenes.finished(owner, upload(owner, "continue", "create_machine {name} 64\nnonsense\n"))
+  ids = ["continue", "stop_on_error"].map(mode => {
+    path = upload(owner, mode, "create_machine {name} 64\nnonsense\nstart_machine {name}\n")
+    scenes.finished(owner, path).text_at("id")
+  })
+
+  _ = owner.get("/batches/{ids[0]}/compare/{ids[1]}")
   Customer {
     people: [owner],
     staff: [root],

@@ -77,3 +77,31 @@ test "any page of entries agrees with the result file, across turns" {
     }
   })
 }
+
+test "two of a team's finished batches can be compared" {
+  with_server(() => {
+    (ann, bo) = (operator("ann", "red"), operator("bo", "blue"))
+    stopped = finished(ann, upload(ann, "stop_on_error", three_turns())).text_at("id")
+    continued = finished(ann, upload(ann, "continue", three_turns())).text_at("id")
+    modes = ann.get("/batches/{stopped}/compare/{continued}")
+    expect modes.json_at("same_upload") == "true" and modes.json_at("same_state") == "false"
+    expect modes.int_at("different_entries") == 1 and modes.int_at("differences.0.entry") == 5
+    expect modes.text_at("differences.0.left.status") == "skipped"
+    expect modes.text_at("differences.0.right.status") == "ok"
+
+    // A stopped batch leaves the same state as the entries before its failure.
+    prefix = upload(ann, "continue", "create_machine a 64\ncreate_disk d 1\nstart_machine a")
+    _ = finished(ann, prefix)
+    states = ann.get("{prefix}/compare/{stopped}")
+    expect states.json_at("same_upload") == "false" and states.json_at("same_state") == "true"
+    expect states.json_at("differences.0.left") == "null"
+
+    theirs = finished(bo, upload(bo, "continue", "")).text_at("id")
+    expect bo.get("/batches/{theirs}/compare/{stopped}").status() == 404
+    expect bo.get("/batches/{stopped}/compare/{theirs}").status() == 404
+
+    set_disk_fault(:slow(1s))
+    expect ann.get("{upload(ann, "continue", "")}/compare/{stopped}").text_at("error")
+      == "not_finished"
+  })
+}
