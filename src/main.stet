@@ -13,6 +13,7 @@ import ./access
 import ./accounts
 import ./batches
 import ./compare
+import ./pages
 import ./progress
 import ./scheduler
 import ./state { admin_role, database }
@@ -30,6 +31,7 @@ fn add_routes(edit router: http.Router<Text>) {
   batches.add_routes(edit router)
   progress.add_routes(edit router)
   compare.add_routes(edit router)
+  pages.add_routes(edit router)
   router.background(scheduler.run)
   router.health("/healthz", () => true)
 }
@@ -60,7 +62,7 @@ fn main() {
         port,
         http_config,
         sign_in,
-        http.coded_errors,
+        pages.errors,
         add_routes,
         store: database.upkeep(),
       )

@@ -75,6 +75,7 @@ fn set_up_team(name: Str) -> Customer {
   })
 
   _ = owner.get("/batches/{ids[0]}/compare/{ids[1]}")
+  _ = owner.get("/ui/compare?left={ids[0]}&right={ids[1]}")
   Customer {
     people: [owner],
     staff: [root],
@@ -85,7 +86,7 @@ fn set_up_team(name: Str) -> Customer {
 
 test "each route keeps teams apart" with scenarios {
   set_time_limit(5m)
-  access_test.run(with_server, set_up_team)
+  access_test.run(with_server, set_up_team, [:shared("/page.js"), :shared("/style.css")])
 }
 
 test "no sequence of requests breaks a rule" (seed: request_search.Seed) with scenarios {

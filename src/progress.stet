@@ -20,7 +20,7 @@ pub type PageSize = Int where 1 <= it <= 1000
 pub data Wanted is http.Query { after: EntryCount = 0, limit: PageSize = 100 }
 pub data EntryList is Json { batch: Summary, entries: List<Entry> }
 
-pub fn entry_list(state: State, viewer: Viewer, id: Str, wanted: Wanted) -> EntryList {
+fn entry_list(state: State, viewer: Viewer, id: Str, wanted: Wanted) -> EntryList {
   batch = access.batch(state, viewer, id).summary(id)
   var entries = List<Entry>()
   for at, outcome in access.outcomes(state, viewer, id, wanted.after, wanted.limit) {
@@ -30,7 +30,12 @@ pub fn entry_list(state: State, viewer: Viewer, id: Str, wanted: Wanted) -> Entr
   EntryList { batch, entries }
 }
 
-fn list_entries(caller: SignedIn<Text>, request: Request, id: Str, wanted: Wanted) -> EntryList {
+pub fn list_entries(
+  caller: SignedIn<Text>,
+  request: Request,
+  id: Str,
+  wanted: Wanted,
+) -> EntryList {
   database.read(request, state => entry_list(state, access.viewer_for(state, caller), id, wanted))
 }
 

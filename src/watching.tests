@@ -105,3 +105,35 @@ test "two of a team's finished batches can be compared" {
       == "not_finished"
   })
 }
+
+test "the pages follow a batch, and then show its results" {
+  with_server(() => {
+    ann = operator("ann", "red")
+    set_disk_fault(:slow(1s))
+    id = ann.post("/batches?mode=stop_on_error&name=%3Cb%3Enightly", three_turns(), :text)
+      .text_at("id")
+    expect ann.get("/ui/batches/{id}").contains("/batches/{id}/events?after=0")
+
+    _ = finished(ann, "/batches/{id}")
+    first = ann.get("/ui/batches/{id}?limit=4")
+    expect first.contains("The machine is running") and first.contains("/batches/{id}/results")
+    expect first.contains("?after=4") and not first.contains("An earlier entry failed")
+    expect ann.get("/ui/batches/{id}?after=4").contains("An earlier entry failed")
+
+    list = ann.get("/ui")
+    expect list.contains("<b>nightly") and not list.body.contains("<b>nightly")
+
+    other = finished(ann, upload(ann, "continue", three_turns())).text_at("id")
+    comparison = ann.get("/ui/compare?left={id}&right={other}")
+    expect comparison.contains("differ at 1 entry") and comparison.contains("states are different")
+  })
+}
+
+test "the pages send a stranger to sign in, and tell a newcomer to get a team" {
+  with_server(() => {
+    var browser = scenarios.anonymous().with_cookies()
+    expect browser.get("/ui").contains("Sign up") and browser.path == "/"
+    expect browser.post("/join", "name=cy&password=cy+password").status() == 200
+    expect browser.get("/").contains("an admin has to put you in a team")
+  })
+}

@@ -1,0 +1,89 @@
+// Sends the pages' forms to the JSON routes, and keeps a running batch's page up to date.
+const element = id => document.getElementById(id);
+
+async function send(method, url, body) {
+  const reply = await fetch(url, { method, body });
+  const answer = reply.status === 204 ? {} : await reply.json();
+  if (!reply.ok) throw new Error(answer.message);
+  return answer;
+}
+
+// `action` returns the address to go to next.
+function onSubmit(id, action) {
+  element(id)?.addEventListener("submit", async event => {
+    event.preventDefault();
+    const button = event.submitter;
+    button.disabled = true;
+    try {
+      location.href = await action(event.target, button);
+    } catch (error) {
+      element("problem").textContent = error.message;
+    }
+    button.disabled = false;
+  });
+}
+
+onSubmit("sign-in", async (form, button) => {
+  await send("POST", button.formAction, new URLSearchParams(new FormData(form)));
+  return "/ui";
+});
+
+onSubmit("sign-out", async () => {
+  await send("POST", "/logout");
+  return "/";
+});
+
+onSubmit("upload", async form => {
+  const [file] = form.elements.file.files;
+  const query = new URLSearchParams({ mode: form.elements.mode.value, name: file.name });
+  return `/ui/batches/${(await send("POST", `/batches?${query}`, file)).id}`;
+});
+
+onSubmit("delete", async form => {
+  if (!confirm("Delete this batch and its results?")) return location.href;
+  await send("DELETE", form.action);
+  return "/ui";
+});
+
+// Shows the latest entries as they arrive. The server draws the page again once the batch is over.
+function follow(url) {
+  const events = new EventSource(url);
+  const latest = [];
+  let isDrawDue = false;
+
+  function draw() {
+    isDrawDue = false;
+    element("entries").replaceChildren(...latest.map(entry => {
+      const row = document.createElement("tr");
+      for (const name of ["entry", "code", "status", "message"]) row.insertCell().textContent = entry[name];
+      row.cells[2].className = { ok: "good", skipped: "quiet" }[entry.status] ?? "bad";
+      return row;
+    }));
+  }
+
+  events.addEventListener("entry", event => {
+    latest.push(JSON.parse(event.data));
+    if (latest.length > 20) latest.shift();
+    if (!isDrawDue) requestAnimationFrame(draw);
+    isDrawDue = true;
+  });
+
+  events.addEventListener("batch", event => {
+    const batch = JSON.parse(event.data);
+    if (batch.stage === "finished" || batch.stage === "too_large") {
+      events.close();
+      location.reload();
+      return;
+    }
+
+    element("stage").textContent = batch.stage;
+    for (const [name, count] of Object.entries(batch.tally)) element(name).textContent = count.toLocaleString("en");
+    if (batch.entries) Object.assign(element("bar"), { max: batch.entries, value: batch.done });
+  });
+
+  events.addEventListener("error", () => {
+    if (events.readyState === EventSource.CLOSED) element("problem").textContent = "Updates have stopped. Reload the page.";
+  });
+}
+
+if (element("events")) follow(element("events").href);

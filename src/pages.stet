@@ -1,0 +1,201 @@
+// The operators' pages, under /ui. They only read. assets/page.js sends their forms to the JSON
+// routes, and follows a running batch's events.
+import error
+import markup
+import time
+import server/http { Anyone, IfSignedIn, Request, Response, SignedIn }
+import server/page
+import server/verbs { Verbs }
+import ./batch { EntryCount, Summary }
+import ./batches
+import ./compare
+import ./outcomes { Entry }
+import ./progress
+import ./runner { Mode }
+
+const script: Literal = embed "assets/page.js"
+const style: Literal = embed "assets/style.css"
+
+pub fn add_routes(edit router: http.Router<Text>) {
+  router.read("GET /", front_page)
+  router.read("GET /ui", list_page)
+  router.read("GET /ui/batches/:id", batch_page)
+  router.read("GET /ui/compare", compare_page)
+  router.read("GET /page.js", (_: Anyone) => http.asset("text/javascript", script))
+  router.read("GET /style.css", (_: Anyone) => http.asset("text/css", style))
+}
+
+// A page's failure is shown as a page, and any other as JSON.
+pub fn errors(request: Request, failure: error.Error) -> Response {
+  if not request.path.starts_with("/ui") { return http.coded_errors(request, failure) }
+  if failure.status == 401 { return http.redirect("/") }
+  layout(failure.status, "That can't be shown", "<p>{failure.public_message()}</p>")
+}
+
+fn layout(status: u16, title: Str, body: Html, is_signed_in: Bool = true) -> Response {
+  page.html(status, """
+    <!doctype html><html lang="en"><meta charset="utf-8"><title>{title}</title>
+    <meta name="viewport" content="width=device-width, initial-scale=1">
+    <link rel="stylesheet" href="/style.css"><script src="/page.js" defer></script>
+    <header><a href="/">Multicall Batch Runner</a>
+    <form id="sign-out" hidden={not is_signed_in}><button>Sign out</button></form></header>
+    <h1>{title}</h1><p id="problem" role="alert"></p>{body}</html>
+    """)
+}
+
+fn front_page(visitor: IfSignedIn<Text>) -> Response {
+  if visitor.caller is not none { return http.redirect("/ui") }
+  layout(
+    200,
+    "Sign in",
+    body: """
+      <form id="sign-in" method="post">
+      <label>Name <input name="name" autocomplete="username" required></label>
+      <label>Password <input name="password" type="password" required></label>
+      <button formaction="/login">Sign in</button><button formaction="/join">Sign up</button>
+      </form>
+      """,
+    is_signed_in: false,
+  )
+}
+
+fn title(batch: Summary) -> Str {
+  if batch.name.is_blank() { batch.id } else { batch.name }
+}
+
+fn link(batch: Summary) -> Html { "<a href='/ui/batches/{batch.id}'>{title(batch)}</a>" }
+
+table mode_label(mode: Mode) -> Str {
+  :stop_on_error     => "stop on error"
+  :continue_on_error => "continue"
+}
+
+fn batch_table(batches: [Summary]) -> Html {
+  var rows = List<Html>()
+  for batch in batches {
+    rows.push("""
+      <tr><td>{link(batch)}</td><td>{time.format(batch.uploaded_at)}</td><td>{mode_label(batch.mode)}</td>
+      <td>{batch.stage}</td><td>{batch.tally.ok.with_commas()}</td>
+      <td>{batch.tally.failed.with_commas()}</td><td>{batch.tally.skipped.with_commas()}</td></tr>
+      """)
+  }
+
+  """
+    <table><tr><th>Batch</th><th>Uploaded</th><th>Mode</th><th>Stage</th>
+    <th>OK</th><th>Failed</th><th>Skipped</th></tr>{rows}</table>
+    """
+}
+
+fn list_page(caller: SignedIn<Text>, request: Request, wanted: batches.Wanted) -> Response {
+  list = batches.list(caller, request, wanted)
+  var options = List<Html>()
+  for batch in list.batches {
+    if batch.stage != "finished" { continue }
+    options.push("""
+      <option value="{batch.id}">{title(batch)}, {mode_label(batch.mode)}, {time.format(batch.uploaded_at)}</option>
+      """)
+  }
+
+  older: Html = if list.next is some(next) {
+    "<a href='/ui?from={next}'>Older batches</a>"
+  } else {
+    ""
+  }
+
+  layout(
+    200,
+    "Your team's batches",
+    """
+      <form id="upload"><label>Batch file <input name="file" type="file" required></label>
+      <label>After an error <select name="mode">
+      <option value="stop_on_error">stop</option><option value="continue">continue</option>
+      </select></label><button>Run</button></form>
+      <form action="/ui/compare" hidden={options.size < 2}>
+      <label>Compare <select name="left">{options}</select></label>
+      <label>with <select name="right">{options}</select></label><button>Compare</button></form>
+      {batch_table(list.batches)}<nav>{older}</nav>
+      """,
+  )
+}
+
+fn status_cells(entry: Entry?) -> Html {
+  shown = entry else return "<td colspan='3' class='quiet'>No such entry</td>"
+  color = match shown.status {
+    :ok => "good"
+    :skipped => "quiet"
+    else => "bad"
+  }
+
+  "<td>{shown.code}</td><td class='{color}'>{shown.status.name}</td><td>{shown.message}</td>"
+}
+
+fn batch_page(
+  caller: SignedIn<Text>,
+  request: Request,
+  id: Str,
+  wanted: progress.Wanted,
+) -> Response {
+  progress.EntryList { batch, entries } = progress.list_entries(caller, request, id, wanted)
+  var rows = List<Html>(), links = List<Html>()
+  links.push("<a href='/batches/{id}/upload'>Batch file</a>")
+  if batch.stage == "finished" {
+    for entry in entries {
+      rows.push("<tr><td>{entry.entry}</td>{status_cells(entry)}</tr>")
+    }
+
+    links.push(
+      "<a href='/batches/{id}/results'>Results</a><a href='/batches/{id}/state'>Final state</a>"
+    )
+    if entries.last() is some(last) and last.entry < batch.done {
+      links.push("<a href='/ui/batches/{id}?after={last.entry}'>Next entries</a>")
+    }
+  } else if batch.stage == "too_large" {
+    links.push("<span class='bad'>It has over a million entries, so none was run.</span>")
+  } else {
+    links.push(
+      "<a id='events' href='/batches/{id}/events?after={max(batch.done - 20, 0)}' hidden></a>"
+    )
+  }
+
+  layout(200, title(batch), """
+    <p><b id="stage">{batch.stage}</b>, {mode_label(batch.mode)}:
+    <span id="ok">{batch.tally.ok.with_commas()}</span> ok,
+    <span id="failed">{batch.tally.failed.with_commas()}</span> failed,
+    <span id="skipped">{batch.tally.skipped.with_commas()}</span> skipped</p>
+    <progress id="bar" value="{batch.done}" max="{batch.entries else 1}"></progress>
+    <form id="delete" action="/batches/{id}">{links}<button>Delete</button></form>
+    <table><thead><tr><th>Entry</th><th>Code</th><th>Status</th><th>Message</th></tr></thead>
+    <tbody id="entries">{rows}</tbody></table>
+    """)
+}
+
+data Pair is http.Query { left: Text, right: Text, after: EntryCount = 0 }
+
+fn compare_page(caller: SignedIn<Text>, request: Request, pair: Pair) -> Response {
+  found =
+    compare.compare(caller, request, pair.left, pair.right, progress.Wanted { after: pair.after })
+  var rows = List<Html>()
+  for row in found.differences {
+    rows.push("<tr><td>{row.entry}</td>{status_cells(row.left)}{status_cells(row.right)}</tr>")
+  }
+
+  next: Html = if found.differences.get(progress.Wanted {}.limit - 1) is some(last) {
+    "<a href='/ui/compare?left={pair.left}&right={pair.right}&after={last.entry}'>Next differences</a>"
+  } else {
+    ""
+  }
+
+  layout(
+    200,
+    "Comparison",
+    """
+      {batch_table([found.left, found.right])}
+      <p>The batch files are {if found.same_upload { "the same" } else { "different" }}.
+      The final states are {if found.same_state { "the same" } else { "different" }}.
+      The results differ at {found.different_entries.with_noun("entry", "entries")}.</p>
+      <table hidden={rows.is_empty()}><tr><th>Entry</th>
+      <th colspan="3">{link(found.left)}</th><th colspan="3">{link(found.right)}</th></tr>{rows}</table>
+      <nav>{next}</nav>
+      """,
+  )
+}
