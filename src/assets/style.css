@@ -12,3 +12,4 @@ th, td { text-align: left; padding: .3rem .6rem; border-bottom: 1px solid var(--
 .good { color: var(--good); }
 .bad, #problem { color: var(--bad); }
 .quiet { color: #888; }
+[hidden] { display: none; }
