@@ -12,7 +12,7 @@ pub const max_snapshots_per_machine = 16
 // What a snapshot records of a machine. Disks aren't part of it.
 pub data Condition { memory_mib: MemoryMib, is_running: Bool }
 
-pub fn Condition.used_mib(self) -> Int {
+fn Condition.used_mib(self) -> Int {
   if @is_running { @memory_mib } else { 0 }
 }
 
@@ -27,7 +27,9 @@ pub type Hypervisor {
   pub readonly used_mib: UsedMib = 0,
 }
   // The running machines never have more memory between them than the host has.
-  claim @used_mib == @machines.values().sum(machine => machine.condition.used_mib())
+  claim @used_mib == @machines.values().sum(machine => {
+    if machine.condition.is_running { machine.condition.memory_mib } else { 0 }
+  })
   // No disk is left attached to a machine that's gone.
   claim every _, disk in @disks {
     if disk.machine is some(name) { @machines.has(name) }
