@@ -43,6 +43,8 @@ fn set_team(admin: Staff<Text>, request: Request, name: Str, assignment: Assignm
       state.teams.remove(operator.id)
     }
 
+    // A repeated upload would show their old team's batch.
+    tx.withhold_stored_responses(operator.id)
     http.empty(204)
   })
 }

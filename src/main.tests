@@ -66,6 +66,15 @@ test "an upload that's repeated with its idempotency key is saved once" with sce
   })
 }
 
+test "someone who has left a team isn't shown its batch by repeating their upload" with scenarios {
+  with_server(() => {
+    ann = operator("ann", "red").with_header("idempotency-key", "k")
+    id = try_upload(ann, "continue", "a").text_at("id")
+    expect set_team(admin(), "ann", "blue").status() == 204
+    expect not try_upload(ann, "continue", "a").contains(id)
+  })
+}
+
 // Creates one team. The tests below find each route by themselves.
 fn set_up_team(name: Str) -> Customer {
   (owner, spare, root) = (operator(name, name), operator("{name}2", name), admin())
