@@ -21,3 +21,20 @@
 5. A batch that was accepted gets run, and a result that I've been shown never changes.
 6. Another team's huge batch, or its many batches, don't hold up mine.
 7. Nobody outside my team can see, change or delete our batches.
+
+## Other rules
+- An empty file has no entries, and finishes with an empty result file. A final LF doesn't add an entry.
+- A CR at the end of a line, and a byte order mark at its start, are ignored. Calls and names are
+  case-sensitive.
+- A number out of its range is a parse error. A call with several faults reports the first, and a
+  missing machine comes before a missing disk or snapshot.
+- Entries are counted after the upload, so a file with too many is accepted and then marked
+  `too_large`. None of it is run, and it has no result file.
+- Quotas are checked as an upload begins and ends, without counting that upload. So a team can go
+  over by one upload, and by the results of its unfinished batches, which are always saved.
+- A team's own batches run side by side, and may finish in any order.
+- A batch that can't save, as on a full disk, stays unfinished and is tried again until it's deleted.
+- Comparing matches entries by their numbers. Two differ if their statuses or messages do, or if
+  only one batch has that entry.
+- Batches stay with the team when an operator leaves it, and are kept until someone deletes them.
+- An admin sees no batches unless they put themselves in a team.

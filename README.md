@@ -1,3 +1,92 @@
 # Multicall Batch Runner
 
-An HTTP service that runs uploaded batch files of calls against a simulated hypervisor.
+An HTTP service that runs uploaded batch files of calls against a simulated hypervisor. Each batch
+starts on an empty hypervisor of its own, and either stops at its first error or carries on. It
+leaves a result file with a status for each entry, and a file with the hypervisor's final state.
+Batches run in short turns that are shared between teams, and go on after a restart.
+
+## Running it
+
+    stet build
+    ADMIN_NAME=root ADMIN_PASSWORD='the admin password' tmp/main
+
+It listens on `HOST` (127.0.0.1) and `PORT` (8080), and keeps its data in the folder `DATA` (data).
+To serve other machines, put it behind HTTPS and list its names in `HOSTS`.
+
+An operator signs up, and the admin puts them in a team:
+
+    curl -c ann.jar 127.0.0.1:8080/join --json '{"name": "ann", "password": "a long password"}'
+    curl -c root.jar 127.0.0.1:8080/login --json '{"name": "root", "password": "the admin password"}'
+    curl -b root.jar -X PUT 127.0.0.1:8080/operators/ann --json '{"team": "red"}'
+
+They can then upload, watch and compare batches at http://127.0.0.1:8080/, or use the API:
+
+    printf 'create_machine web 512\nattach_disk web root\nstart_machine web\n' > batch.txt
+    id=$(curl -b ann.jar '127.0.0.1:8080/batches?mode=stop_on_error' --data-binary @batch.txt | cut -d'"' -f4)
+    curl -b ann.jar 127.0.0.1:8080/batches/$id/events
+    curl -b ann.jar 127.0.0.1:8080/batches/$id/results
+
+The result file has no header. Its columns, with tabs between them, are the entry's number, its code,
+its status and a message:
+
+    1	0	ok	Done
+    2	3	not_found	There is no such disk
+    3	1	skipped	An earlier entry failed
+
+The codes are 0 `ok`, 1 `skipped`, 2 `parse_error`, 3 `not_found`, 4 `already_exists`,
+5 `wrong_state` and 6 `no_capacity`.
+
+## Calls
+
+Each line is one entry, with spaces or tabs between its words. A name is 1 to 32 ASCII letters,
+digits or `._-`. Memory is 16 to 1048576 MiB, and a disk is 1 to 65536 GiB. The host has 1 TiB of
+memory for its running machines, and holds 1,024 machines, 4,096 disks and 16 snapshots of each machine.
+
+| Call | What it does |
+|-|-|
+| `create_machine MACHINE MIB` | Adds a stopped machine |
+| `start_machine MACHINE`, `stop_machine MACHINE` | Starts a stopped machine, or stops a running one |
+| `set_memory MACHINE MIB` | Changes its memory, even while it runs |
+| `delete_machine MACHINE` | Deletes it and its snapshots, if it's stopped and has no disks |
+| `create_disk DISK GIB`, `delete_disk DISK` | Adds a disk, or deletes one that isn't attached |
+| `attach_disk MACHINE DISK`, `detach_disk MACHINE DISK` | A disk is attached to one machine at most |
+| `take_snapshot MACHINE NAME` | Records the machine's memory, and whether it's running |
+| `restore_snapshot MACHINE NAME` | Brings those back, and leaves its disks as they are |
+| `delete_snapshot MACHINE NAME` | Deletes the snapshot |
+
+## Routes
+
+| Route | What it does |
+|-|-|
+| `POST /join`, `/login`, `/logout` | Accounts, with the session in a cookie |
+| `PUT /operators/:name` | The admin sets an operator's `team`, or removes it with `null` |
+| `POST /batches?mode=&name=` | Uploads the body. The mode is `stop_on_error` or `continue`. It's safe to repeat with an `Idempotency-Key` |
+| `GET /batches?from=&limit=` | The team's batches, newest first. Pass a reply's `next` as `from` |
+| `GET /batches/:id` | Its counts, and its `stage`: `queued`, `running`, `finished` or `too_large` |
+| `GET /batches/:id/entries?after=&limit=` | The results so far, as JSON |
+| `GET /batches/:id/events?after=` | Server-sent events: `batch` when it changes, `entry` for each entry, and then `end` |
+| `GET /batches/:id/upload`, `/results`, `/state` | The three files. The last two get 409 until it has finished |
+| `GET /batches/:id/compare/:other?after=&limit=` | How two finished batches' results and final states differ |
+| `DELETE /batches/:id` | Stops the batch, and deletes it with its files |
+
+A batch may have 64 MiB and 1,000,000 entries. A team can't upload while it has 1,000 batches,
+1 GiB of files or 100 unfinished batches.
+
+## What's checked
+
+**Proved,** for any lines that the runner is given:
+- Each line gets one outcome, in order. It's skipped exactly if the mode is stop-on-error and an
+  earlier entry failed. Otherwise it's attempted, on the state that the lines before it left.
+- A batch that stops leaves the state that the entries before its failure made.
+- An attempted line gets a parse error exactly if the parser refuses it. Neither such a line nor a
+  refused call changes the state.
+- Running machines never have more memory than the host, and no disk is attached to a missing machine.
+- Stored batches and outcomes are opened only with a team's rights, which an operator gets for their
+  own team alone. The workers and the store's rules can open any team's.
+
+**Checked on every save:** a finished batch has exactly one outcome for each entry that was counted,
+outcomes never change, only a batch's team adds or deletes it, and only an admin changes teams.
+
+**Only tested:** which lines parse and what each call does, cutting an upload into lines, writing
+the two files, going on after a crash or a full disk, fair turns, each route keeping teams apart,
+quotas, events, comparisons and the pages' HTML. The pages' script has no automated test.
