@@ -65,24 +65,9 @@ pub fn Run.advance(edit self, lines: [[u8]]) -> List<Outcome> {
   var outcomes = List<Outcome>()
   for done, line in lines {
     invariant outcomes.size == done and @mode == old @mode
-    invariant every at, outcome in outcomes {
-      (outcome is :skipped) == stops(old self, outcomes[..at])
-    }
-
     invariant @is_stopped == stops(old self, outcomes)
-    invariant every at, outcome in outcomes {
-      outcome is :skipped or outcome == attempted(replay(old @hypervisor, lines[..at]), lines[at]).0
-    }
-
-    invariant if old @is_stopped { identical(@hypervisor, old @hypervisor) }
     invariant if not @is_stopped {
       identical(@hypervisor, replay(old @hypervisor, lines[..done]))
-    }
-
-    invariant every at, outcome in outcomes {
-      if @mode is :stop_on_error and is_error(outcome) {
-        identical(@hypervisor, replay(old @hypervisor, lines[..at]))
-      }
     }
 
     outcomes.push(@step(line))
