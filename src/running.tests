@@ -138,3 +138,13 @@ test "one team's many long batches don't hold up another's" {
     expect paths.sum(path => ann.get(path).int_at("done")) < 24 * 20 / 2
   })
 }
+
+test "a team's short batch doesn't wait for its own long one" {
+  with_server(() => {
+    ann = operator("ann", "red")
+    set_disk_fault(:slow(100ms))
+    long = upload(ann, "continue", wide("nonsense").repeat(60))
+    _ = finished(ann, upload(ann, "continue", "nonsense"))
+    expect ann.get(long).int_at("done") < 30
+  })
+}

@@ -1,20 +1,21 @@
-// Shares a few workers fairly between teams. Each unfinished batch has one turn at a time in the
-// queue, and goes to the back after it, so a huge batch never keeps a worker for long.
+// Shares a few workers fairly between teams. Each team has one turn at a time in the queue, and
+// goes to the back after it, so neither a huge batch nor many of them keep the workers for long.
 //
 // The queue is only in memory. The store says what's unfinished, so a restart loses nothing.
 import backoff
+import error
 import queue
 import system
 import tasks
-import server/tenancy
+import server/slots
 import server/work_queue
 import ./state { BatchKey, database }
 import ./turns
 
 const workers = 4
 
-// If more batches than this are unfinished, the others wait and ask again.
-const max_waiting_turns = 100_000
+// If more teams than this have work, the others wait and ask again.
+const max_waiting_turns = 10_000
 
 locked port Turns = work_queue.Queue<BatchKey, Bool>
 
@@ -53,11 +54,17 @@ fn each_unfinished(start: fn(take BatchKey) -> Bool) {
   }
 }
 
+// A team's batches wait in line for its one place in the queue.
+fn queue_turn(key: BatchKey) -> Bool {
+  slots.run_when_free("turn of {key.0}", () => 1, forever, () => work_queue.call(Turns, key))
+    else fail error.unavailable("the server is stopping")
+}
+
 // A turn that fails, as on a full disk, is tried again for as long as the batch exists.
 fn run_batch(take key: BatchKey) {
   var retries = backoff.Backoff.new(system.no_limit, first_delay: 1s, max_delay: 30s)
   loop {
-    has_more = tenancy.with_tenant(key.0, () => work_queue.call(Turns, key)) catch failure {
+    has_more = queue_turn(key) catch failure {
       if tasks.is_canceled() { return }
       Log.line("batch {key.1} will be tried again: {failure}")
       if retries.wait() { continue } else { return }
