@@ -23,7 +23,7 @@ They can then upload, watch and compare batches at http://127.0.0.1:8080/, or us
 
     printf 'create_machine web 512\nattach_disk web root\nstart_machine web\n' > batch.txt
     id=$(curl -b ann.jar '127.0.0.1:8080/batches?mode=stop_on_error' --data-binary @batch.txt | cut -d'"' -f4)
-    curl -b ann.jar 127.0.0.1:8080/batches/$id/events
+    until curl -s -b ann.jar 127.0.0.1:8080/batches/$id | grep -q '"stage":"finished"'; do sleep 1; done
     curl -b ann.jar 127.0.0.1:8080/batches/$id/results
 
 The result file has no header. Its columns, with tabs between them, are the entry's number, its code,
@@ -64,7 +64,7 @@ memory for its running machines, and holds 1,024 machines, 4,096 disks and 16 sn
 | `GET /batches?from=&limit=` | The team's batches, newest first. Pass a reply's `next` as `from` |
 | `GET /batches/:id` | Its counts, and its `stage`: `queued`, `running`, `finished` or `too_large` |
 | `GET /batches/:id/entries?after=&limit=` | The results so far, as JSON |
-| `GET /batches/:id/events?after=` | Server-sent events: `batch` when it changes, `entry` for each entry, and then `end` |
+| `GET /batches/:id/events` | A server-sent event named `changed` at once, and whenever there are more entries or it finishes |
 | `GET /batches/:id/upload`, `/results`, `/state` | The three files. The last two get 409 until it has finished |
 | `GET /batches/:id/compare/:other?after=&limit=` | How two finished batches' results and final states differ |
 | `DELETE /batches/:id` | Stops the batch, and deletes it with its files |

@@ -40,10 +40,11 @@ test "a team shares its batches, which outlast a crash" with scenarios {
 
     expect bo.get("/batches").int_at("batches.size") == 0
     _ = scenes.finished(ann, first)
-    for part in ["", "/upload", "/results", "/state", "/entries", "/events"] {
+    for part in ["", "/upload", "/results", "/state", "/entries"] {
       expect al.get("{first}{part}").status() == 200 and bo.get("{first}{part}").status() == 404
     }
 
+    expect bo.get("{first}/events").status() == 404
     expect bo.delete(first).status() == 404
     expect al.delete(first).status() == 204 and ann.get(first).status() == 404
   })

@@ -152,9 +152,7 @@ fn batch_page(
   } else if batch.stage == "too_large" {
     links.push("<span class='bad'>It has over a million entries, so none was run.</span>")
   } else {
-    links.push(
-      "<a id='events' href='/batches/{id}/events?after={max(batch.done - 20, 0)}' hidden></a>"
-    )
+    links.push("<a id='events' href='/batches/{id}/events' hidden></a>")
   }
 
   layout(200, title(batch), """

@@ -1,5 +1,5 @@
 // Scenes of operators following their batches.
-import server/scenarios { OpenStream, Reply, set_disk_fault }
+import server/scenarios { set_disk_fault }
 import ./main
 import ./scenes { admin, finished, operator, set_team, three_turns, upload }
 
@@ -7,41 +7,23 @@ with scenarios
 
 fn with_server(scene: fn()) { scenarios.run(main.main, settings: scenes.settings, scene) }
 
-// Reads a stream to its end.
-fn events_of(stream: OpenStream) -> List<Reply> {
-  events = stream.read_for(1m)
-  _ = stream.wait_for_close(1s)
-  events
-}
-
-fn named(events: [Reply], name: Str) -> List<Reply> {
-  events.filter(event => event.header("event") == name)
-}
-
-test "an open stream gets each entry once, in order, as the batch runs" {
+test "a client that reads on at each event sees each entry once, in order, as the batch runs" {
   with_server(() => {
     ann = operator("ann", "red")
     set_disk_fault(:slow(1s))
-    events = events_of(ann.stream("{upload(ann, "stop_on_error", three_turns())}/events"))
+    path = upload(ann, "stop_on_error", three_turns())
+    stream = ann.stream("{path}/events")
+    var statuses = List<Text>(), counts = List<Int>()
+    loop {
+      expect stream.next(1m).header("event") == "changed"
+      page = ann.get("{path}/entries?after={statuses.size}")
+      for i in 0..page.int_at("entries.size") { statuses.push(page.text_at("entries.{i}.status")) }
+      counts.push(statuses.size)
+      if page.text_at("batch.stage") == "finished" { break }
+    }
 
-    entries = named(events, "entry").map(event => (event.int_at("entry"), event.text_at("status")))
-    expect entries == [(1, "ok"), (2, "ok"), (3, "ok"), (4, "wrong_state"), (5, "skipped")]
-    expect named(events, "batch").map(event => event.int_at("done")) == [0, 0, 2, 4, 5, 5]
-    expect events.last()?.header("event") == "end"
-  })
-}
-
-test "a stream resumes after the last entry that it sent" {
-  with_server(() => {
-    ann = operator("ann", "red")
-    path = upload(ann, "continue", "\n".repeat(250))
-    _ = finished(ann, path)
-
-    resumed = events_of(ann.with_header("last-event-id", "7").stream("{path}/events?after=3"))
-    expect named(resumed, "entry").map(event => event.int_at("entry"))
-      == List.filled_by(243, i => i + 8)
-    expect named(events_of(ann.stream("{path}/events?after=249")), "entry").size == 1
-    expect ann.with_header("last-event-id", "-1").get("{path}/events").status() == 400
+    expect statuses == ["ok", "ok", "ok", "wrong_state", "skipped"]
+    expect counts == [0, 2, 4, 5, 5]
   })
 }
 
@@ -51,8 +33,8 @@ test "a stream ends when its operator is moved to another team" {
     set_disk_fault(:slow(1s))
     stream = ann.stream("{upload(ann, "continue", three_turns().repeat(4))}/events")
     expect set_team(root, "ann", "blue").status() == 204
-    events = events_of(stream)
-    expect named(events, "entry").size <= 2 and named(events, "end").is_empty()
+    expect stream.read_for(1m).size <= 2
+    _ = stream.wait_for_close(1s)
   })
 }
 
@@ -112,7 +94,7 @@ test "the pages follow a batch, and then show its results" {
     set_disk_fault(:slow(1s))
     id = ann.post("/batches?mode=stop_on_error&name=%3Cb%3Enightly", three_turns(), :text)
       .text_at("id")
-    expect ann.get("/ui/batches/{id}").contains("/batches/{id}/events?after=0")
+    expect ann.get("/ui/batches/{id}").contains("/batches/{id}/events")
 
     _ = finished(ann, "/batches/{id}")
     first = ann.get("/ui/batches/{id}?limit=4")

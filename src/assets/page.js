@@ -45,44 +45,43 @@ onSubmit("delete", async form => {
   return "/ui";
 });
 
-// Shows the latest entries as they arrive. The server draws the page again once the batch is over.
-function follow(url) {
-  const events = new EventSource(url);
-  const latest = [];
-  let isDrawDue = false;
+const shownEntries = 20;
 
-  function draw() {
-    isDrawDue = false;
-    element("entries").replaceChildren(...latest.map(entry => {
-      const row = document.createElement("tr");
-      for (const name of ["entry", "code", "status", "message"]) row.insertCell().textContent = entry[name];
-      row.cells[2].className = { ok: "good", skipped: "quiet" }[entry.status] ?? "bad";
-      return row;
-    }));
-  }
+function entryRow(entry) {
+  const row = document.createElement("tr");
+  for (const name of ["entry", "code", "status", "message"]) row.insertCell().textContent = entry[name];
+  row.cells[2].className = { ok: "good", skipped: "quiet" }[entry.status] ?? "bad";
+  return row;
+}
 
-  events.addEventListener("entry", event => {
-    latest.push(JSON.parse(event.data));
-    if (latest.length > 20) latest.shift();
-    if (!isDrawDue) requestAnimationFrame(draw);
-    isDrawDue = true;
-  });
+// Shows the counts and the latest entries. The server draws the page again once the batch is over.
+async function showProgress(batchUrl) {
+  const batch = await send("GET", batchUrl);
+  if (batch.stage === "finished" || batch.stage === "too_large") return location.reload();
 
-  events.addEventListener("batch", event => {
-    const batch = JSON.parse(event.data);
-    if (batch.stage === "finished" || batch.stage === "too_large") {
-      events.close();
-      location.reload();
-      return;
-    }
+  const after = Math.max(batch.done - shownEntries, 0);
+  const { entries } = await send("GET", `${batchUrl}/entries?after=${after}&limit=${shownEntries}`);
+  element("entries").replaceChildren(...entries.map(entryRow));
+  element("stage").textContent = batch.stage;
+  for (const [name, count] of Object.entries(batch.tally)) element(name).textContent = count.toLocaleString("en");
+  if (batch.entries) Object.assign(element("bar"), { max: batch.entries, value: batch.done });
+}
 
-    element("stage").textContent = batch.stage;
-    for (const [name, count] of Object.entries(batch.tally)) element(name).textContent = count.toLocaleString("en");
-    if (batch.entries) Object.assign(element("bar"), { max: batch.entries, value: batch.done });
-  });
+// Events can come faster than the page is drawn, so one drawing waits and stands for all of them.
+function follow(eventsUrl) {
+  const events = new EventSource(eventsUrl);
+  const report = () => element("problem").textContent = "Updates have stopped. Reload the page.";
+  let drawing = Promise.resolve();
+  let isWaiting = false;
 
-  events.addEventListener("error", () => {
-    if (events.readyState === EventSource.CLOSED) element("problem").textContent = "Updates have stopped. Reload the page.";
+  events.addEventListener("error", () => events.readyState === EventSource.CLOSED && report());
+  events.addEventListener("changed", () => {
+    if (isWaiting) return;
+    isWaiting = true;
+    drawing = drawing.then(() => {
+      isWaiting = false;
+      return showProgress(eventsUrl.replace(/\/events$/, "")).catch(report);
+    });
   });
 }
 
