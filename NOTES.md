@@ -28,10 +28,11 @@
   case-sensitive.
 - A number out of its range is a parse error. A call with several faults reports the first, and a
   missing machine comes before a missing disk or snapshot.
-- Entries are counted after the upload, so a file with too many is accepted and then marked
-  `too_large`. None of it is run, and it has no result file.
-- Quotas are checked as an upload begins and ends, without counting that upload. So a team can go
-  over by one upload, and by the results of its unfinished batches, which are always saved.
+- An upload that's too large, in bytes or in entries, gets 413, and none of it is run.
+- Quotas are checked at an upload, without counting that upload. So a team can go over by one
+  upload, and by the results of its unfinished batches, which are always saved.
+- An idempotency key belongs to its operator, and lasts as long as its batch. A repeat shows the batch
+  as it is now, and a different upload under the same key gets 409.
 - A team's own batches run side by side, and may finish in any order.
 - A batch that can't save, as on a full disk, stays unfinished and is tried again until it's deleted.
 - Comparing matches entries by their numbers. Two differ if their statuses or messages do, or if

@@ -62,15 +62,15 @@ memory for its running machines, and holds 1,024 machines, 4,096 disks and 16 sn
 | `PUT /operators/:name` | The admin sets an operator's `team`, or removes it with `null` |
 | `POST /batches?mode=&name=` | Uploads the body. The mode is `stop_on_error` or `continue`. It's safe to repeat with an `Idempotency-Key` |
 | `GET /batches?from=&limit=` | The team's batches, newest first. Pass a reply's `next` as `from` |
-| `GET /batches/:id` | Its counts, and its `stage`: `queued`, `running`, `finished` or `too_large` |
+| `GET /batches/:id` | Its counts, and its `stage`: `running` or `finished` |
 | `GET /batches/:id/entries?after=&limit=` | The results so far, as JSON |
 | `GET /batches/:id/events` | A server-sent event named `changed` at once, and whenever there are more entries or it finishes |
 | `GET /batches/:id/upload`, `/results`, `/state` | The three files. The last two get 409 until it has finished |
 | `GET /batches/:id/compare/:other?after=&limit=` | How two finished batches' results and final states differ |
 | `DELETE /batches/:id` | Stops the batch, and deletes it with its files |
 
-A batch may have 64 MiB and 1,000,000 entries. A team can't upload while it has 1,000 batches,
-1 GiB of files or 100 unfinished batches.
+A batch may have 60 MiB and 1,000,000 entries. A team can't upload while it has 1,000 batches,
+1 GiB of files, 100 unfinished batches or 256 MiB of unfinished ones.
 
 ## What's checked
 

@@ -44,7 +44,6 @@ fn set_team(admin: Staff<Text>, request: Request, name: Str, assignment: Assignm
     }
 
     // A repeated upload would show their old team's batch.
-    tx.withhold_stored_responses(operator.id)
     http.empty(204)
   })
 }

@@ -13,18 +13,9 @@ pub type BatchName = Text where it.size <= 200, "can be at most 200 bytes"
 pub data Reports { results: File, state: File }
 
 pub type Stage =
-  | queued  // Its entries haven't been counted yet.
   | running
   | reporting(state: File)  // Every entry has been run, and the result file is still to be written.
   | finished(Reports)
-  | too_large  // It has over `max_entries`, so none is run.
-
-table stage_name(stage: Stage) -> Str {
-  :queued                   => "queued"
-  :running or :reporting(_) => "running"
-  :finished(_)              => "finished"
-  :too_large                => "too_large"
-}
 
 // How the entries that have been run so far ended.
 pub data Tally is Json { ok: Size = 0, failed: Size = 0, skipped: Size = 0 }
@@ -42,25 +33,22 @@ pub data Batch {
   mode: Mode,
   uploaded_at: Moment,
   upload: File,
-  stage: Stage = :queued,
-  entries: Size = 0,
-  bytes_done: Size = 0,  // where the next entry starts in the upload
+  repeat_key: Text? = none,  // a hash of the uploader's id and their idempotency key
+  entries: EntryCount,
+  stage: Stage = :running,
   tally: Tally = Tally {},
 }
 
-pub fn Batch.is_over(self) -> Bool { @stage is :finished(_) | :too_large }
+pub fn Batch.is_finished(self) -> Bool { @stage is :finished(_) }
 
 pub fn Batch.reports(self) -> Reports {
-  match @stage {
-    :finished(reports) => reports
-    :too_large => fail error.conflict(
-      "the batch has over {max_entries} entries, so it wasn't run",
-      code: "too_large",
-    )
-    :queued | :running | :reporting(_) =>
-      fail error.conflict("the batch hasn't finished", code: "not_finished")
-  }
+  :finished(reports) =
+    @stage else fail error.conflict("the batch hasn't finished", code: "not_finished")
+  reports
 }
+
+// The lines that one turn has still to run.
+pub data Input { text: List<u8> }
 
 // The outcomes of the entries that one turn ran.
 pub data Piece { outcomes: List<Outcome> }
@@ -72,12 +60,12 @@ pub data Summary {
   uploaded_at: Moment,
   bytes: Int,
   stage: Text,
-  entries: Int?,
+  entries: Int,
   done: Int,
   tally: Tally,
 }
 
-pub Summary is Json { writes_null = true }
+pub Summary is Json
 
 pub fn Batch.summary(self, id: Str) -> Summary {
   Summary {
@@ -86,8 +74,8 @@ pub fn Batch.summary(self, id: Str) -> Summary {
     mode: @mode,
     uploaded_at: @uploaded_at,
     bytes: @upload.blob.size,
-    stage: stage_name(@stage),
-    entries: if @stage is :queued { none } else { @entries },
+    stage: if @is_finished() { "finished" } else { "running" },
+    entries: @entries,
     done: @tally.done(),
     tally: @tally,
   }

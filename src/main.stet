@@ -13,6 +13,7 @@ import ./access
 import ./accounts
 import ./batches
 import ./compare
+import ./intake
 import ./pages
 import ./progress
 import ./scheduler
@@ -28,6 +29,7 @@ claim never uses private_rows.read_as except [
 
 fn add_routes(edit router: http.Router<Text>) {
   accounts.add_routes(edit router)
+  intake.add_routes(edit router)
   batches.add_routes(edit router)
   progress.add_routes(edit router)
   compare.add_routes(edit router)
@@ -49,7 +51,7 @@ fn main() {
   http_config = http.Config { max_body: 65_536, staff_role: admin_role, logged_params: ["id"] }
   options = saved_state.Options {
     members: members.Options { token_transport: :cookie },
-    files: batches.file_limits,
+    files: intake.file_limits,
   }
 
   // Check the settings first, since opening the data may upgrade it, and that can't be undone.

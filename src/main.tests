@@ -1,4 +1,5 @@
 // These tests run the real server on a simulated network, disk and clock.
+import tasks
 import server/access_test { Customer }
 import server/request_search
 import server/scenarios
@@ -62,7 +63,10 @@ test "an upload needs a team and a mode" with scenarios {
 test "an upload that's repeated with its idempotency key is saved once" with scenarios {
   with_server(() => {
     ann = operator("ann", "red").with_header("idempotency-key", "k")
-    expect upload(ann, "continue", "a") == upload(ann, "continue", "a")
+    paths = simulate(only: [], () => tasks.map_index(2, _ => upload(ann, "continue", "a")))
+    expect paths[0] == paths[1]
+    expect try_upload(ann, "continue", "b").text_at("error") == "key_reused"
+    expect try_upload(ann, "stop_on_error", "a").text_at("error") == "key_reused"
     expect ann.get("/batches").int_at("batches.size") == 1
   })
 }

@@ -149,18 +149,16 @@ fn batch_page(
     if entries.last() is some(last) and last.entry < batch.done {
       links.push("<a href='/ui/batches/{id}?after={last.entry}'>Next entries</a>")
     }
-  } else if batch.stage == "too_large" {
-    links.push("<span class='bad'>It has over a million entries, so none was run.</span>")
   } else {
     links.push("<a id='events' href='/batches/{id}/events' hidden></a>")
   }
 
   layout(200, title(batch), """
-    <p><b id="stage">{batch.stage}</b>, {mode_label(batch.mode)}:
+    <p><b>{batch.stage}</b>, {mode_label(batch.mode)}:
     <span id="ok">{batch.tally.ok.with_commas()}</span> ok,
     <span id="failed">{batch.tally.failed.with_commas()}</span> failed,
     <span id="skipped">{batch.tally.skipped.with_commas()}</span> skipped</p>
-    <progress id="bar" value="{batch.done}" max="{batch.entries else 1}"></progress>
+    <progress id="bar" value="{batch.done}" max="{batch.entries}"></progress>
     <form id="delete" action="/batches/{id}">{links}<button>Delete</button></form>
     <table><thead><tr><th>Entry</th><th>Code</th><th>Status</th><th>Message</th></tr></thead>
     <tbody id="entries">{rows}</tbody></table>

@@ -41,6 +41,6 @@ fn watch(caller: SignedIn<Text>, edit out: http.Stream, request: Request, id: St
   updates.notify_on_change(request, caller.id, edit out, () => {
     state = database.state()
     batch = access.batch(state, access.viewer_for(state, caller), id)
-    (batch.tally.done(), batch.is_over())
+    (batch.tally.done(), batch.is_finished())
   })
 }

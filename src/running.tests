@@ -87,13 +87,12 @@ test "every line is an entry, however long it is and however the file ends" {
   })
 }
 
-test "a batch of over a million entries isn't run" {
+test "a batch of over a million entries is refused" {
   with_server(() => {
     ann = operator("ann", "red")
-    path = upload(ann, "continue", "\n".repeat(1_000_001))
-    expect becomes_true(1m, () => ann.get(path).text_at("stage") == "too_large")
-    expect ann.get(path).int_at("done") == 0
-    expect ann.get("{path}/results").text_at("error") == "too_large"
+    refusal = scenes.try_upload(ann, "continue", "\n".repeat(1_000_001))
+    expect refusal.status() == 413 and refusal.text_at("error") == "too_many_entries"
+    expect ann.get("/batches").int_at("batches.size") == 0
   })
 }
 
@@ -121,7 +120,7 @@ test "a batch that's deleted while it runs leaves nothing behind" {
       wait(5s)
     })
 
-    expect ["batches", "runs", "pieces"].all(name => stored_rows(name).is_empty())
+    expect ["batches", "runs", "inputs", "pieces"].all(name => stored_rows(name).is_empty())
     expect becomes_true(1m, () => scenarios.count_files_containing("create_disk d 1") == 0)
   })
 }

@@ -2,7 +2,7 @@
 import server/private_rows { Private }
 import server/saved_state { Tx }
 import server/store
-import ./batch { Batch, Piece }
+import ./batch { Batch, Input, Piece }
 import ./runner { Run }
 
 pub const admin_role = 1
@@ -17,11 +17,15 @@ pub type Team = Text
 // A batch's team and its id.
 pub type BatchKey = (Text, Text)
 
-pub data BatchIndexes { unfinished: store.Index<Text> }  // by team
+// Both begin with the team.
+pub data BatchIndexes { unfinished: store.Index<Text>, repeat_key: store.Index<(Text, Text)> }
 
 pub BatchIndexes is store.Indexes<BatchKey, Private<Batch>> {
   fn add_keys(edit self, key: BatchKey, stored: Private<Batch>) {
-    if not stored.read_for_index(@unfinished).is_over() { @unfinished.add(key.0) }
+    if not stored.read_for_index(@unfinished).is_finished() { @unfinished.add(key.0) }
+    if stored.read_for_index(@repeat_key).repeat_key is some(hash) {
+      @repeat_key.add_unique((key.0, hash))
+    }
   }
 }
 
@@ -31,7 +35,9 @@ pub type State {
   pub batches: store.Table<BatchKey, Private<Batch>, store.InMemory, BatchIndexes> = store.Table(),
   // Where each running batch's last turn left its hypervisor.
   pub runs: store.Table<BatchKey, Private<Run>> = store.Table(),
-  // Each batch's outcomes, by its key and then the number of the piece's first entry.
+  // These two are by the batch's key, and then the number of the row's first entry. Each turn
+  // replaces an input with its outcomes.
+  pub inputs: store.Table<(Text, Text, Int), Private<Input>> = store.Table(),
   pub pieces: store.Table<(Text, Text, Int), Private<Piece>> = store.Table(),
 }
 
@@ -44,6 +50,7 @@ pub fn State.unfinished(self) -> List<BatchKey> { @batches.all_by(it => it.unfin
 pub fn State.remove_batch(edit self, key: BatchKey) {
   @batches.remove(key)
   @runs.remove(key)
+  _ = @inputs.remove_range(:under(key))
   _ = @pieces.remove_range(:under(key))
 }
 
@@ -52,7 +59,7 @@ pub State is saved_state.Stored {
   keeps_files = true
 
   fn rules(before: State, after: State, edit tx: Tx) {
-    State { teams, batches, runs, pieces } = after  // A new table won't compile until it's here.
+    State { teams, batches, runs, inputs, pieces } = after  // A new table has to be listed here.
 
     by_admin = teams.all_changes(before.teams, (_, _, _) => tx.role >= admin_role)
     tx.guard_rule("only an admin changes who is in a team", by_admin)
@@ -67,6 +74,7 @@ pub State is saved_state.Stored {
 
     true_owner = batches.all_changes(before.batches, ((team, _), _, row) => is_owned(row, team))
       and runs.all_changes(before.runs, ((team, _), _, row) => is_owned(row, team))
+      and inputs.all_changes(before.inputs, ((team, _, _), _, row) => is_owned(row, team))
       and pieces.all_changes(before.pieces, ((team, _, _), _, row) => is_owned(row, team))
     tx.guard_rule("a row belongs to the team in its key", true_owner)
 

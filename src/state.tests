@@ -1,7 +1,7 @@
 // These tests break each rule in `State.rules` on purpose. The routes never do, so nothing else
 // would notice if a rule were weakened or removed.
 import server/attachments
-import ./batch { Reports, Tally }
+import ./batch { EntryCount, Reports, Tally }
 import ./outcomes { Outcome }
 
 const red_key: BatchKey = ("red", "1")
@@ -12,6 +12,7 @@ fn new_batch() -> Batch {
     mode: :stop_on_error,
     uploaded_at: Moment.epoch(),
     upload: attachments.fake_file("a\n"),
+    entries: 1,
   }
 }
 
@@ -53,7 +54,7 @@ test "a row belongs to the team in its key" {
 }
 
 test "only a worker edits a batch, and it can't add or delete one" {
-  running = Private("red", Batch { ..new_batch(), stage: :running })
+  running = Private("red", Batch { ..new_batch(), tally: Tally { ok: 1 } })
   expect is_allowed("", state => state.batches.put(red_key, running))
   expect not is_allowed("ann", state => state.batches.put(red_key, running))
   expect not is_allowed("", state => state.batches.put(("red", "2"), running))
@@ -68,7 +69,7 @@ test "a batch's outcomes never change" {
 }
 
 // Adds two outcomes, which start at entry `first`, and marks the batch as finished.
-fn finish(edit state: State, first: Int, entries: Size) {
+fn finish(edit state: State, first: Int, entries: EntryCount) {
   state.pieces.put(("red", "1", first), piece([:ok, :ok]))
   reports = Reports { results: attachments.fake_file(), state: attachments.fake_file() }
   batch = Batch { ..new_batch(), stage: :finished(reports), entries, tally: Tally { ok: entries } }

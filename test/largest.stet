@@ -9,7 +9,7 @@ import web
 data Summary is Json { id: Text, stage: Text, done: Int }
 
 const entries = 1_000_000
-const upload_bytes = 64 << 20
+const upload_bytes = 60 << 20
 const disks = 4096  // With the host full of disks, the batch takes some seconds.
 
 // Starts the server, and waits until it says that it's ready.
@@ -81,7 +81,7 @@ fn largest_batch() -> (Text, Text) {
   for at in disks..entries {
     (line, result) = cycle[(at - disks) % cycle.size]
     if at > disks { upload.add("\n") }
-    upload.add(line.pad_end(66))
+    upload.add(line.pad_end(61))
     results.add("{at + 1}\t{result}\n")
   }
 
@@ -108,5 +108,13 @@ fn main() {
 
   comparison = json.parse(ann.call("GET", "/batches/{large}/compare/{large}"))
   if comparison.at("different_entries").int() != 0 { panic("the batch differs from itself") }
+
+  one_line = bo.upload("a ".repeat(upload_bytes / 2))
+  bo.wait_for(one_line, batch => batch.stage == "finished")
+  if bo.call("GET", "/batches/{one_line}/results")
+      != "1\t2\tparse_error\tThere is no such call\n".bytes {
+    panic("the longest line's result is wrong")
+  }
+
   if exec.stop(server, :term, 10s) is not :exited(0) { panic("the server didn't stop cleanly") }
 }

@@ -54,17 +54,16 @@ function entryRow(entry) {
   return row;
 }
 
-// Shows the counts and the latest entries. The server draws the page again once the batch is over.
+// Shows the counts and the latest entries. The server draws the page again once the batch has finished.
 async function showProgress(batchUrl) {
   const batch = await send("GET", batchUrl);
-  if (batch.stage === "finished" || batch.stage === "too_large") return location.reload();
+  if (batch.stage === "finished") return location.reload();
 
   const after = Math.max(batch.done - shownEntries, 0);
   const { entries } = await send("GET", `${batchUrl}/entries?after=${after}&limit=${shownEntries}`);
   element("entries").replaceChildren(...entries.map(entryRow));
-  element("stage").textContent = batch.stage;
   for (const [name, count] of Object.entries(batch.tally)) element(name).textContent = count.toLocaleString("en");
-  if (batch.entries) Object.assign(element("bar"), { max: batch.entries, value: batch.done });
+  element("bar").value = batch.done;
 }
 
 // Events can come faster than the page is drawn, so one drawing waits and stands for all of them.

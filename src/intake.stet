@@ -1,0 +1,109 @@
+// The route that accepts a batch. One change saves its row, its file and the lines for its turns.
+import error
+import server/attachments { File }
+import server/http { Created, Reply, Request, Response, SignedIn }
+import server/private_rows { Private }
+import server/rules
+import server/verbs { Verbs }
+import ./access { Viewer }
+import ./batch { Batch, BatchName, EntryCount, Input, max_entries }
+import ./runner { Mode }
+import ./state { database, State }
+import ./uploads
+
+// This has to fit in one change, and in one row if it's a single line. Each can hold 64 MiB.
+const max_upload_bytes = 60 << 20
+
+// How much of an upload one turn runs, which is about 2,500 ordinary entries.
+const turn_bytes = 64 << 10
+
+// These are only checked at an upload, so a batch that was accepted can always save its results.
+const max_batches_per_team = 1000
+const max_bytes_per_team = 1 << 30
+const max_unfinished_per_team = 100
+const max_unfinished_bytes_per_team = 256 << 20  // Lines are kept in memory until they're run.
+
+// The store's own limit has room for a team's quota, and the results of all its unfinished batches.
+pub const file_limits = attachments.Options { max_bytes_per_owner: 16 << 30 }
+
+pub fn add_routes(edit router: http.Router<Text>) {
+  options = http.Options { max_body: max_upload_bytes, memory: 512 << 20, cpu: 5s, time_limit: 30m }
+  router.with(options, group => group.write("POST /batches", upload))
+}
+
+data NewBatch is http.Query { mode: Mode, name: BatchName = "" }
+
+fn upload(caller: SignedIn<Text>, request: Request, new: NewBatch, body: http.Body) -> Response {
+  team = database.read(request, state => copy access.viewer_for(state, caller).team())
+  layout = request.compute(() => uploads.lay_out(body.bytes, turn_bytes))
+  entries = EntryCount.of(layout.entries) else fail error.new(
+    413,
+    "a batch can have at most {max_entries} entries",
+    code: "too_many_entries",
+  )
+
+  // `create_many` doesn't look at this header, so the batch keeps it.
+  repeat_key = request.header("idempotency-key").map(key => rules.hash_key("{caller.id} {key}"))
+  attachments.create_many(
+    rules.caller(caller),
+    team,
+    database.upload_folder(),
+    [body.bytes],
+    database,
+    (state, tx, files) => {
+      viewer = access.viewer_for(state, caller)
+      if viewer.team() != team { fail error.conflict("your team changed during the upload") }
+      batch = Batch {
+        name: new.name,
+        mode: new.mode,
+        uploaded_at: tx.now,
+        upload: files[0],
+        repeat_key,
+        entries,
+      }
+
+      if reply_to_repeat(state, viewer, batch) is some(reply) { return reply }
+      check_quota(state, viewer, tx.files.bytes_used_by(team))
+
+      id = tx.new_id()
+      state.batches.insert(viewer.key(id), Private(team, batch))
+      for part in layout.parts {
+        input = Input { text: copy body.bytes[part.start..part.end] }
+        state.inputs.insert((team, id, part.first), Private(team, input))
+      }
+
+      Created(batch.summary(id)).respond()
+    },
+  )
+}
+
+// Returns none unless the team already has a batch under this one's idempotency key.
+fn reply_to_repeat(state: State, viewer: Viewer, batch: Batch) -> Response? {
+  ((_, id), stored) =
+    try state.batches.find(it => it.repeat_key, (viewer.team(), try batch.repeat_key))
+  first = viewer.open(stored)
+  if first.upload.sha256 != batch.upload.sha256
+      or first.mode != batch.mode
+      or first.name != batch.name {
+    fail error.conflict("that key was used for another upload", code: "key_reused")
+  }
+
+  Created(first.summary(id)).respond()
+}
+
+fn check_quota(state: State, viewer: Viewer, bytes_used: Int) {
+  if state.batches.count_under(viewer.team()) >= max_batches_per_team
+      or bytes_used >= max_bytes_per_team {
+    fail error.forbidden("your team's storage is full, so delete some batches", code: "over_quota")
+  }
+
+  unfinished = state.batches.all_with_key(it => it.unfinished, viewer.team()).values()
+  bytes = unfinished.sum(stored => viewer.open(stored).upload.blob.size)
+  if unfinished.size >= max_unfinished_per_team or bytes >= max_unfinished_bytes_per_team {
+    fail error.new(
+      429,
+      "wait for some of your team's batches to finish",
+      code: "too_many_unfinished",
+    )
+  }
+}
