@@ -58,6 +58,8 @@ pub type Refusal =
 
 // Fails with a Refusal.
 pub fn Hypervisor.apply(edit self, call: Call) {
+  claim succeeds == allows(old self, call)
+  claim if succeeds { has_effect(call, old self, self) }
   claim if fails { identical(self, old self) }
 
   match call {
@@ -162,4 +164,106 @@ fn Hypervisor.delete_snapshot(edit self, name: Name, snapshot: Name) {
   edit machine = @machines.get(name) else fail Refusal.no_such_machine
   if not machine.snapshots.has(snapshot) { fail Refusal.no_such_snapshot }
   _ = machine.snapshots.swap_remove(snapshot)
+}
+
+// The rest is only for claims. It says what README.md's table of calls does, and has its own copy
+// of each limit, so that a slip in the code can't change it too.
+
+pub spec fn allows(host: Hypervisor, call: Call) -> Bool {
+  match call {
+    :create_machine(name, _) => not host.machines.has(name) and host.machines.size < 1024
+    :delete_machine(name) => host.machines.get(name) is some(machine)
+      and not machine.condition.is_running
+      and every _, disk in host.disks { disk.machine != some(name) }
+    :start_machine(name) => host.machines.get(name) is some(machine)
+      and not machine.condition.is_running
+      and has_room(host, machine, machine.condition.memory_mib)
+    :stop_machine(name) => host.machines.get(name) is some(machine) and machine.condition.is_running
+    :set_memory(name, memory) => host.machines.get(name) is some(machine)
+      and (not machine.condition.is_running or has_room(host, machine, memory))
+    :create_disk(name, _) => not host.disks.has(name) and host.disks.size < 4096
+    :delete_disk(name) => host.disks.get(name) is some(disk) and disk.machine is none
+    :attach_disk(machine, name) =>
+      host.machines.has(machine) and host.disks.get(name) is some(disk) and disk.machine is none
+    :detach_disk(machine, name) =>
+      host.disks.get(name) is some(disk) and disk.machine == some(machine)
+    :take_snapshot(name, snapshot) => host.machines.get(name) is some(machine)
+      and not machine.snapshots.has(snapshot)
+      and machine.snapshots.size < 16
+    :restore_snapshot(name, snapshot) => host.machines.get(name) is some(machine)
+      and machine.snapshots.get(snapshot) is some(saved)
+      and (not saved.is_running or has_room(host, machine, saved.memory_mib))
+    :delete_snapshot(name, snapshot) =>
+      host.machines.get(name) is some(machine) and machine.snapshots.has(snapshot)
+  }
+}
+
+// Whether this machine could run with that much memory, beside the others that are running.
+spec fn has_room(host: Hypervisor, machine: Machine, memory_mib: Int) -> Bool {
+  own_mib = if machine.condition.is_running { machine.condition.memory_mib } else { 0 }
+  host.used_mib - own_mib + memory_mib <= 1 << 20
+}
+
+// Whether the call has made its change, and no other.
+pub spec fn has_effect(call: Call, was: Hypervisor, now: Hypervisor) -> Bool {
+  match call {
+    :create_machine(name, memory_mib) => differs_at_machine(was, now, name)
+      and now.machines.get(name) is some(machine)
+      and machine.condition == Condition { memory_mib, is_running: false }
+      and machine.snapshots.is_empty()
+    :delete_machine(name) => differs_at_machine(was, now, name) and not now.machines.has(name)
+    :start_machine(name) => was.machines.get(name) is some(machine)
+      and sets_condition(was, now, name, Condition { ..machine.condition, is_running: true })
+    :stop_machine(name) => was.machines.get(name) is some(machine)
+      and sets_condition(was, now, name, Condition { ..machine.condition, is_running: false })
+    :set_memory(name, memory_mib) => was.machines.get(name) is some(machine)
+      and sets_condition(was, now, name, Condition { ..machine.condition, memory_mib })
+    :create_disk(name, size_gib) => sets_disk(was, now, name, Disk { size_gib, machine: none })
+    :delete_disk(name) => sets_disk(was, now, name, none)
+    :attach_disk(machine, name) =>
+      was.disks.get(name) is some(disk) and sets_disk(was, now, name, Disk { ..disk, machine })
+    :detach_disk(_, name) => was.disks.get(name) is some(disk)
+      and sets_disk(was, now, name, Disk { ..disk, machine: none })
+    :take_snapshot(name, snapshot) => was.machines.get(name) is some(machine)
+      and sets_snapshot(was, now, name, snapshot, machine.condition)
+    :restore_snapshot(name, snapshot) => was.machines.get(name) is some(machine)
+      and machine.snapshots.get(snapshot) is some(saved)
+      and sets_condition(was, now, name, saved)
+    :delete_snapshot(name, snapshot) => sets_snapshot(was, now, name, snapshot, none)
+  }
+}
+
+spec fn differs_at_machine(was: Hypervisor, now: Hypervisor, name: Text) -> Bool {
+  identical(now.disks, was.disks) and every other: Text {
+    other == name or identical(now.machines.get(other), was.machines.get(other))
+  }
+}
+
+spec fn sets_condition(was: Hypervisor, now: Hypervisor, name: Text, condition: Condition) -> Bool {
+  differs_at_machine(was, now, name)
+    and was.machines.get(name) is some(machine)
+    and identical(now.machines.get(name), some(Machine { ..machine, condition }))
+}
+
+spec fn sets_snapshot(
+  was: Hypervisor,
+  now: Hypervisor,
+  name: Text,
+  snapshot: Text,
+  saved: Condition?,
+) -> Bool {
+  differs_at_machine(was, now, name)
+    and was.machines.get(name) is some(before)
+    and now.machines.get(name) is some(after)
+    and after.condition == before.condition
+    and after.snapshots.get(snapshot) == saved
+    and every other: Text {
+      other == snapshot or after.snapshots.get(other) == before.snapshots.get(other)
+    }
+}
+
+spec fn sets_disk(was: Hypervisor, now: Hypervisor, name: Text, disk: Disk?) -> Bool {
+  identical(now.machines, was.machines) and now.disks.get(name) == disk and every other: Text {
+    other == name or now.disks.get(other) == was.disks.get(other)
+  }
 }

@@ -3,7 +3,7 @@ import json { Json }
 import server/http
 import server/store
 import ./calls
-import ./hypervisor { Hypervisor }
+import ./hypervisor { Hypervisor, allows, has_effect }
 import ./outcomes { Outcome }
 
 pub type Mode = stop_on_error | continue_on_error
@@ -28,6 +28,12 @@ fn attempt(edit hypervisor: Hypervisor, line: [u8]) -> Outcome {
   claim result is not :skipped
   claim (result is :parse_error(_)) == not parses(line)
   claim if result is not :ok { identical(hypervisor, old hypervisor) }
+
+  // A line that parses is ok exactly if its call is allowed, and then that call has been applied.
+  claim if calls.parse(line) returns call {
+    (result is :ok) == allows(old hypervisor, call)
+      and (result is not :ok or has_effect(call, old hypervisor, hypervisor))
+  }
 
   call = calls.parse(line) catch error { return :parse_error(error) }
   hypervisor.apply(call) catch refusal { return :refused(refusal) }
