@@ -74,7 +74,8 @@ A batch may have 60 MiB and 1,000,000 entries. A team can't upload while it has 
 
 ## What's checked
 
-**Proved,** for any lines that the runner is given:
+**Proved,** for any upload:
+- Cutting an upload into parts for its turns keeps each line once, in order, under its own number.
 - Each line gets one outcome, in order. It's skipped exactly if the mode is stop-on-error and an
   earlier entry failed. Otherwise it's attempted, on the state that the lines before it left.
 - A batch that stops leaves the state that the entries before its failure made.
@@ -89,6 +90,6 @@ A batch may have 60 MiB and 1,000,000 entries. A team can't upload while it has 
 **Checked on every save:** a finished batch has exactly one outcome for each entry that was counted,
 outcomes never change, only a batch's team adds or deletes it, and only an admin changes teams.
 
-**Only tested:** which lines parse and as what call, which reason a refusal gives, cutting an upload into lines, writing
+**Only tested:** which lines parse and as what call, which reason a refusal gives, writing
 the two files, going on after a crash or a full disk, fair turns, each route keeping teams apart,
 quotas, events, comparisons and the pages' HTML. The pages' script has no automated test.
