@@ -83,6 +83,8 @@ A batch may have 60 MiB and 1,000,000 entries. A team can't upload while it has 
   refused call changes the state.
 - A line that parses is `ok` exactly if the table of calls allows its call in that state. The call
   has then made its change, and no other.
+- The text that's written for some outcomes has one line of four columns for each, in order, with
+  its entry's number and its own status.
 - Running machines never have more memory than the host, and no disk is attached to a missing machine.
 - Stored batches and outcomes are opened only with a team's rights, which an operator gets for their
   own team alone. The workers and the store's rules can open any team's.
@@ -90,6 +92,6 @@ A batch may have 60 MiB and 1,000,000 entries. A team can't upload while it has 
 **Checked on every save:** a finished batch has exactly one outcome for each entry that was counted,
 outcomes never change, only a batch's team adds or deletes it, and only an admin changes teams.
 
-**Only tested:** which lines parse and as what call, which reason a refusal gives, writing
+**Only tested:** which lines parse and as what call, which reason a refusal gives, storing
 the two files, going on after a crash or a full disk, fair turns, each route keeping teams apart,
 quotas, events, comparisons and the pages' HTML. The pages' script has no automated test.

@@ -2,6 +2,7 @@
 import json { Json }
 import ./calls { ParseError }
 import ./hypervisor { Refusal }
+import ./uploads { lines_of }
 
 pub type Outcome = ok | skipped | parse_error(ParseError) | refused(Refusal)
 
@@ -37,6 +38,11 @@ table explain(refusal: Refusal) -> (Status, Str) {
 }
 
 pub fn Outcome.status(self) -> Status {
+  claim (result.code == 0 and result.name == "ok") == (self is :ok)
+  claim (result.code == 1 and result.name == "skipped") == (self is :skipped)
+  claim (result.code == 2 and result.name == "parse_error") == (self is :parse_error(_))
+  claim (result.code >= 3) == (self is :refused(_))
+
   match self {
     :ok => :ok
     :skipped => :skipped
@@ -66,11 +72,71 @@ pub fn Entry.new(number: Int, outcome: Outcome) -> Entry {
 // Returns the result file's lines for these outcomes. `first` is the number of the first one's
 // entry.
 pub fn result_lines(first: Int, outcomes: [Outcome]) -> Text {
+  claim reports(result, first, outcomes)
+
   var text = ""
   for at, outcome in outcomes {
+    invariant reports(text, first, outcomes[..at])
+
     status = outcome.status()
+    spec before = text
     text.add("{first + at}\t{status.code}\t{status.name}\t{outcome.message()}\n")
+    proof reports_one(first + at, outcome)
+    proof reports_join(before, first, outcomes[..at], line_for(first + at, outcome) + ['\n'], [
+      outcome,
+    ])
+    prove text == before + (line_for(first + at, outcome) + ['\n'])
+    prove outcomes[..at] + [outcome] == outcomes[..at + 1]
   }
 
   text
+}
+
+// The rest is only for claims.
+
+// Whether the text has exactly one whole line for each outcome, in order, numbered from `first`.
+pub spec fn reports(text: [u8], first: Int, outcomes: [Outcome]) -> Bool {
+  lines = lines_of(text)
+  (text.is_empty() or text[text.size - 1] == '\n')
+    and lines.size == outcomes.size
+    and every at, outcome in outcomes { lines[at] == line_for(first + at, outcome) }
+}
+
+spec fn line_for(number: Int, outcome: Outcome) -> List<u8> {
+  status = outcome.status()
+  signed_decimal(number)
+    + ['\t']
+    + signed_decimal(status.code)
+    + ['\t']
+    + status.name.bytes
+    + ['\t']
+    + outcome.message().bytes
+}
+
+// No status or message can add a line or a column.
+pub proof fn has_four_columns(number: Int, outcome: Outcome) {
+  claim not line_for(number, outcome).has('\n')
+  claim line_for(number, outcome).count(byte => byte == '\t') == 3
+}
+
+proof fn reports_one(number: Int, outcome: Outcome) {
+  claim reports(line_for(number, outcome) + ['\n'], number, [outcome])
+
+  has_four_columns(number, outcome)
+  parts_one(line_for(number, outcome), '\n')
+}
+
+pub proof fn reports_join(
+  text: [u8],
+  first: Int,
+  outcomes: [Outcome],
+  more: [u8],
+  later: [Outcome],
+) {
+  require reports(text, first, outcomes), reports(more, first + outcomes.size, later)
+
+  claim reports(text + more, first, outcomes + later)
+
+  uploads.cut_lines(text + more, text.size)
+  prove (text + more)[..text.size] == text and (text + more)[text.size..] == more
 }

@@ -73,7 +73,7 @@ pub spec fn entry_after(upload: [u8], parts: [Part]) -> Int {
   last.first + lines_of(upload.slice(last.start, last.end) else []).size
 }
 
-spec fn is_break(text: [u8], at: Int) -> Bool {
+pub spec fn is_break(text: [u8], at: Int) -> Bool {
   at == 0 or at == text.size or (0 < at < text.size and text[at - 1] == '\n')
 }
 
@@ -92,7 +92,7 @@ proof fn cut_part(upload: [u8], start: Int, end: Int) {
   prove upload[start..end][..end - start - 1] == upload[start..end - 1]
 }
 
-proof fn cut_lines(text: [u8], at: Int) {
+pub proof fn cut_lines(text: [u8], at: Int) {
   require is_break(text, at)
 
   claim lines_of(text) == lines_of(text[..at]) + lines_of(text[at..])
