@@ -2,7 +2,7 @@
 import server/private_rows { Private }
 import server/saved_state { Tx }
 import server/store
-import ./batch { Batch, Input, Piece }
+import ./batch { Batch, Input, Piece, Tally }
 import ./runner { Run }
 
 pub const admin_role = 1
@@ -78,6 +78,29 @@ pub State is saved_state.Stored {
       and pieces.all_changes(before.pieces, ((team, _, _), _, row) => is_owned(row, team))
     tx.guard_rule("a row belongs to the team in its key", true_owner)
 
+    is_as_uploaded = batches.all_changes(before.batches, (_, was, now) => {
+      (old_batch, batch) = (open(was else return true), open(now else return true))
+      Batch { ..batch, stage: old_batch.stage, tally: old_batch.tally } == old_batch
+    })
+
+    kept_is_as_uploaded = tx.keeps_rule("only a batch's stage and counts change", is_as_uploaded)
+    proved require kept_is_as_uploaded
+
+    is_forward = batches.all_changes(before.batches, (_, was, now) => {
+      batch = open(now else return true)
+      if was is some(stored) {
+        may_follow(open(stored), batch)
+      } else {
+        batch.stage is :running and batch.tally == Tally {}
+      }
+    })
+
+    kept_is_forward = tx.keeps_rule(
+      "a batch only moves forward, and never changes once it has finished",
+      is_forward,
+    )
+    proved require kept_is_forward
+
     is_final = pieces.all_changes(before.pieces, ((team, id, _), was, now) => {
       if batches.has((team, id)) { was is none } else { now is none }
     })
@@ -85,14 +108,12 @@ pub State is saved_state.Stored {
     tx.guard_rule("a batch's outcomes never change", is_final)
 
     is_complete = batches.all_changes(before.batches, (key, _, row) => {
-      stored = row else return true
-      reader = private_rows.read_as(stored.owner)
-      batch = stored.read(reader) else return false
+      batch = open(row else return true)
       if batch.stage is not :finished(_) { return true }
       var next = 1
       for piece in pieces.all().under(key) {
         if piece.key().2 != next { return false }
-        next += piece.value().read(reader)?.outcomes.size else return false
+        next += open(piece.value()).outcomes.size
       }
 
       next - 1 == batch.entries == batch.tally.done()
@@ -103,3 +124,17 @@ pub State is saved_state.Stored {
 }
 
 fn is_owned<T>(row: Private<T>?, team: Str) -> Bool { row is none or row?.owner == some(team) }
+
+// Opens any team's row. The claim in main.stet keeps this for the rules.
+fn open<T>(row: Private<T>) -> read T {
+  row.read(private_rows.read_as(row.owner)) else panic("a row's owner can read it")
+}
+
+fn may_follow(was: Batch, now: Batch) -> Bool {
+  match (was.stage, now.stage) {
+    (:running, :running) => true
+    (:running, :reporting(_)) => now.tally == was.tally and now.tally.done() == now.entries
+    (:reporting(file), :finished(reports)) => now.tally == was.tally and reports.state == file
+    else => false
+  }
+}

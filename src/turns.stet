@@ -28,7 +28,7 @@ pub fn take_turn(key: BatchKey) -> Bool {
   match batch.stage {
     :running if batch.tally.done() < batch.entries => turn.run_entries(state)
     :running => turn.write_state_file(state)
-    :reporting(state_file) => turn.write_result_file(state_file)
+    :reporting(_) => turn.write_result_file()
     :finished(_) => return false
   }
 
@@ -49,19 +49,24 @@ fn Turn.load_run(self, saved: State) -> Run {
 }
 
 fn Turn.run_entries(self, saved: State) {
-  (team, id) = @key
-  place = (team, id, @batch.tally.done() + 1)
-  input = saved.inputs.get(place) else panic("an entry that hasn't been run has its input")
-  var run = @load_run(saved), next = copy @batch
+  input = saved.inputs.get(@place()) else panic("an entry that hasn't been run has its input")
+  var run = @load_run(saved)
   piece = Piece { outcomes: run.advance(uploads.entries_in(@viewer.open(input).text)) }
-  next.tally.add(piece.outcomes)
+  database.change(rules.no_caller(), (state, _) => @save_piece(edit state, piece, run))
+}
 
-  database.change(rules.no_caller(), (state, _) => {
-    if not @save(edit state, next) { return }
-    state.inputs.remove(place)
-    state.pieces.insert(place, Private(team, piece))
-    state.runs.put(@key, Private(team, run))
-  })
+// The key of this turn's input, and then of its outcomes.
+fn Turn.place(self) -> (Text, Text, Int) { (@key.0, @key.1, @batch.tally.done() + 1) }
+
+fn Turn.save_piece(self, edit state: State, piece: Piece, run: Run) {
+  require @batch.stage is :running
+
+  var next = copy @batch
+  next.tally.add(piece.outcomes)
+  if not @save(edit state, next) { return }
+  state.inputs.remove(@place())
+  state.pieces.insert(@place(), Private(@key.0, piece))
+  state.runs.put(@key, Private(@key.0, run))
 }
 
 // The hypervisor moves to a file, so that a finished batch doesn't keep it in memory.
@@ -73,15 +78,17 @@ fn Turn.write_state_file(self, saved: State) {
     database.upload_folder(),
     [contents.bytes],
     database,
-    (state, _, files) => {
-      if @save(edit state, Batch { ..@batch, stage: :reporting(files[0]) }) {
-        state.runs.remove(@key)
-      }
-    },
+    (state, _, files) => @save_state_file(edit state, files[0]),
   )
 }
 
-fn Turn.write_result_file(self, state_file: File) {
+fn Turn.save_state_file(self, edit state: State, file: File) {
+  require @batch.stage is :running and @batch.tally.done() == @batch.entries
+
+  if @save(edit state, Batch { ..@batch, stage: :reporting(file) }) { state.runs.remove(@key) }
+}
+
+fn Turn.write_result_file(self) {
   (team, id) = @key
   var first = 1
   attachments.create(
@@ -97,11 +104,12 @@ fn Turn.write_result_file(self, state_file: File) {
       lines.into_bytes()
     },
     database,
-    (state, _, results) => {
-      _ = @save(edit state, Batch {
-        ..@batch,
-        stage: :finished(Reports { results, state: state_file }),
-      })
-    },
+    (state, _, results) => @save_result_file(edit state, results),
   )
+}
+
+fn Turn.save_result_file(self, edit state: State, results: File) {
+  :reporting(state_file) = @batch.stage else panic("the state file is written first")
+  reports = Reports { results, state: state_file }
+  _ = @save(edit state, Batch { ..@batch, stage: :finished(reports) })
 }
