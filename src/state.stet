@@ -3,6 +3,7 @@ import server/private_rows { Private }
 import server/saved_state { Tx }
 import server/store
 import ./batch { Batch, Input, Piece, Tally }
+import ./outcomes { Outcome }
 import ./runner { Run }
 
 pub const admin_role = 1
@@ -107,6 +108,27 @@ pub State is saved_state.Stored {
 
     tx.guard_rule("a batch's outcomes never change", is_final)
 
+    follows_mode = pieces.all_changes(before.pieces, ((team, id, _), _, row) => {
+      piece = open(row else return true)
+      batch = open(before.batches.get((team, id)) else return false)
+      agrees_with_mode(batch, piece.outcomes)
+    })
+
+    tx.guard_rule("an entry is skipped exactly if a failure has stopped its batch", follows_mode)
+
+    // A piece can only go in the one place that the second half looks at.
+    is_counted = pieces.all_changes(before.pieces, ((team, id, first), _, row) => {
+      if row is none { return true }
+      was = open(before.batches.get((team, id)) else return false)
+      first == was.tally.done() + 1 and counts_next_piece(after, (team, id), was.tally)
+    })
+      and batches.all_changes(before.batches, (key, was, now) => {
+        counted = open(was else return true).tally
+        open(now else return true).tally == counted or counts_next_piece(after, key, counted)
+      })
+
+    tx.guard_rule("a batch's counts are those of its outcomes", is_counted)
+
     is_complete = batches.all_changes(before.batches, (key, _, row) => {
       batch = open(row else return true)
       if batch.stage is not :finished(_) { return true }
@@ -137,4 +159,25 @@ fn may_follow(was: Batch, now: Batch) -> Bool {
     (:reporting(file), :finished(reports)) => now.tally == was.tally and reports.state == file
     else => false
   }
+}
+
+// `batch` is as it was before these outcomes.
+fn agrees_with_mode(batch: Batch, outcomes: [Outcome]) -> Bool {
+  var has_failed = batch.tally.failed > 0
+  for outcome in outcomes {
+    if (outcome is :skipped) != (has_failed and batch.mode is :stop_on_error) { return false }
+    if outcome is not :ok { has_failed = true }
+  }
+
+  true
+}
+
+// Whether the batch's tally is `counted`, plus the piece that follows those entries.
+fn counts_next_piece(state: State, key: BatchKey, counted: Tally) -> Bool {
+  tally = open(state.batches.get(key) else return false).tally
+  stored = state.pieces.get((key.0, key.1, counted.done() + 1)) else return false
+  outcomes = open(stored).outcomes
+  tally.ok - counted.ok == outcomes.count(outcome => outcome is :ok)
+    and tally.skipped - counted.skipped == outcomes.count(outcome => outcome is :skipped)
+    and tally.done() - counted.done() == outcomes.size
 }

@@ -3,7 +3,7 @@
 // so that another can't hide its loss.
 import server/attachments
 import ./batch { EntryCount, Reports, Stage }
-import ./outcomes { Outcome }
+import ./runner { Mode }
 
 const red_key: BatchKey = ("red", "1")
 
@@ -172,6 +172,62 @@ test "a batch's outcomes never change" {
   expect verdict(worker, running(), state => state.pieces.remove(("red", "1", 1))) == rule
   expect verdict(worker, running(), state => state.pieces.put(("red", "2", 1), piece([:ok])))
     == rule
+}
+
+// One outcome of each kind.
+type Kind = ok | skipped | unparsed | refused
+
+table outcome_of(kind: Kind) -> Outcome {
+  :ok       => :ok
+  :skipped  => :skipped
+  :unparsed => :parse_error(:blank_line)
+  :refused  => :refused(:no_such_disk)
+}
+
+test "a turn's outcomes have to suit the mode, and the turns before it" {
+  (mode, first_failed) = (each(Mode.all), each(false, true))
+  outcomes = [outcome_of(each(Kind.all)), outcome_of(each(Kind.all))].list()
+  var before = running()
+  before.edit_batch(batch => batch.mode = mode)
+  if first_failed {
+    before.pieces.put(("red", "1", 1), piece([:refused(:no_such_disk)]))
+    before.edit_batch(batch => batch.tally = Tally { failed: 1 })
+  }
+
+  is_fair = match (mode, first_failed, outcomes[0], outcomes[1]) {
+    (:stop_on_error, true, second, third) => second is :skipped and third is :skipped
+    (_, _, :skipped, _) => false
+    (:stop_on_error, false, :parse_error(_) | :refused(_), third) => third is :skipped
+    (_, _, _, third) => third is not :skipped
+  }
+
+  expect verdict(worker, before, state => state.take_turn(outcomes))
+    == if is_fair {
+      allowed
+    } else {
+      "an entry is skipped exactly if a failure has stopped its batch"
+    }
+}
+
+const counted = "a batch's counts are those of its outcomes"
+
+test "a turn counts each of its outcomes once, as what it is" {
+  tally = Tally { ok: each(0..3), failed: each(0..3), skipped: each(0..3) }
+  given = verdict(worker, running(), state => {
+    state.take_turn([:refused(:no_such_disk), :skipped])
+    state.edit_batch(batch => batch.tally = tally)
+  })
+
+  expect given == if tally == Tally { ok: 1, failed: 1, skipped: 1 } { allowed } else { counted }
+}
+
+test "counts don't change without outcomes, and outcomes aren't saved out of place" {
+  expect verdict(worker, running(), state => state.edit_batch(batch => batch.tally.ok += 1))
+    == counted
+  expect counted == verdict(worker, running(), state => {
+    state.take_turn()
+    state.pieces.put(("red", "1", each(3, 4)), piece([:ok]))
+  })
 }
 
 // Finishes a batch whose second piece starts at entry `first`, and has this many outcomes.
