@@ -92,7 +92,8 @@ A batch may have 60 MiB and 1,000,000 entries. A team can't upload while it has 
   own team alone. The workers and the store's rules can open any team's.
 
 **Checked on every save:** a finished batch has exactly one outcome for each entry that was counted,
-outcomes never change and agree with their batch's mode and counts, only a batch's team adds or deletes it, and only an admin changes teams.
+outcomes never change and agree with their batch's mode and counts, a batch's lines and
+hypervisor change only in its own turns, a deleted batch leaves no rows, only a batch's team adds or deletes it, and only an admin changes teams.
 
 **Only tested:** which lines parse and as what call, which reason a refusal gives, storing
 the two files, going on after a crash or a full disk, fair turns, each route keeping teams apart,

@@ -129,6 +129,33 @@ pub State is saved_state.Stored {
 
     tx.guard_rule("a batch's counts are those of its outcomes", is_counted)
 
+    // With the next rule, this keeps anything but a batch's own turns from changing what they read.
+    lines_wait = inputs.all_changes(before.inputs, (place, was, now) => {
+      key = (place.0, place.1)
+      stored = was else return batches.has(key) and not before.batches.has(key)
+      now is none and (not batches.has(key) or is_answered(open(stored), pieces.get(place)))
+    })
+      and pieces.all_changes(before.pieces, (place, _, now) => {
+        now is none or (before.inputs.has(place) and not inputs.has(place))
+      })
+
+    tx.guard_rule("an upload's lines wait unchanged until each has an outcome", lines_wait)
+
+    only_in_turn = runs.all_changes(before.runs, (key, _, now) => {
+      batch = open(batches.get(key) else return now is none)
+      if now is none { return batch.stage is not :running }
+      before.batches.get(key) is some(was) and open(was).tally != batch.tally
+    })
+
+    tx.guard_rule("a running batch's hypervisor changes only as entries are run", only_in_turn)
+
+    leaves_nothing = batches.all_changes(before.batches, (key, _, now) => {
+      now is not none
+        or (not runs.has(key) and inputs.count_under(key) == 0 and pieces.count_under(key) == 0)
+    })
+
+    tx.guard_rule("a deleted batch leaves no rows", leaves_nothing)
+
     is_complete = batches.all_changes(before.batches, (key, _, row) => {
       batch = open(row else return true)
       if batch.stage is not :finished(_) { return true }
@@ -180,4 +207,10 @@ fn counts_next_piece(state: State, key: BatchKey, counted: Tally) -> Bool {
   tally.ok - counted.ok == outcomes.count(outcome => outcome is :ok)
     and tally.skipped - counted.skipped == outcomes.count(outcome => outcome is :skipped)
     and tally.done() - counted.done() == outcomes.size
+}
+
+// Whether there's an outcome for each of the input's lines. Its last byte ends one, LF or not.
+fn is_answered(input: Input, stored: Private<Piece>?) -> Bool {
+  lines = input.text[..input.text.size - 1].count(byte => byte == '\n') + 1
+  open(stored else return false).outcomes.size == lines
 }

@@ -19,6 +19,8 @@ fn new_batch(entries: EntryCount = 0) -> Batch {
 
 fn piece(take outcomes: List<Outcome>) -> Private<Piece> { Private("red", Piece { outcomes }) }
 
+fn input(text: Str) -> Private<Input> { Private("red", Input { text: copy text.bytes }) }
+
 fn State.edit_batch(edit self, change: fn(edit Batch)) {
   var batch = copy open(@batches.get(red_key) else panic("the sample has this batch"))
   change(edit batch)
@@ -34,7 +36,7 @@ fn running() -> State {
   state.batches.put(red_key, Private("red", Batch { ..new_batch(3), tally: Tally { ok: 1 } }))
   state.pieces.put(("red", "1", 1), piece([:ok]))
   state.runs.put(red_key, Private("red", Run(:stop_on_error)))
-  state.inputs.put(("red", "1", 2), Private("red", Input { text: copy "b\nc\n".bytes }))
+  state.inputs.put(("red", "1", 2), input("b\nc\n"))
   state
 }
 
@@ -227,6 +229,56 @@ test "counts don't change without outcomes, and outcomes aren't saved out of pla
   expect counted == verdict(worker, running(), state => {
     state.take_turn()
     state.pieces.put(("red", "1", each(3, 4)), piece([:ok]))
+  })
+}
+
+test "an upload's lines wait unchanged until each has an outcome" {
+  rule = "an upload's lines wait unchanged until each has an outcome"
+  place: (Text, Text, Int) = ("red", "1", 2)
+  expect allowed == verdict("ann", running(), state => {
+    state.batches.put(("red", "2"), Private("red", new_batch(1)))
+    state.inputs.put(("red", "2", 1), input("a"))
+  })
+
+  expect verdict(worker, running(), state => state.inputs.put(place, input("c\nb\n"))) == rule
+  expect verdict(worker, running(), state => state.inputs.remove(place)) == rule
+  expect verdict(
+    "ann",
+    running(),
+    state => state.inputs.put(("red", each("1", "2"), 4), input("d")),
+  ) == rule
+  expect verdict(worker, running(), state => state.take_turn(List.filled(each(1, 3), Outcome.ok)))
+    == rule
+  expect rule == verdict(worker, running(), state => {
+    state.take_turn()
+    state.inputs.put(place, input("b\nc\n"))
+  })
+}
+
+test "a running batch's hypervisor changes only as entries are run" {
+  rule = "a running batch's hypervisor changes only as entries are run"
+  var run = Run(:stop_on_error)
+  _ = run.advance(["create_disk d 1".bytes])
+  expect allowed == verdict(worker, running(), state => {
+    state.take_turn()
+    state.runs.put(red_key, Private("red", run))
+  })
+
+  expect verdict(
+    worker,
+    running(),
+    state => state.runs.put(("red", each("1", "2")), Private("red", run)),
+  ) == rule
+  expect verdict(worker, running(), state => state.runs.remove(red_key)) == rule
+}
+
+test "a deleted batch leaves no rows" {
+  kept = each("runs", "inputs", "pieces")
+  expect "a deleted batch leaves no rows" == verdict("ann", running(), state => {
+    state.batches.remove(red_key)
+    if kept != "runs" { state.runs.remove(red_key) }
+    if kept != "inputs" { state.inputs.remove(("red", "1", 2)) }
+    if kept != "pieces" { state.pieces.remove(("red", "1", 1)) }
   })
 }
 
