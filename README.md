@@ -78,6 +78,7 @@ A batch may have 60 MiB and 1,000,000 entries. A team can't upload while it has 
 - Cutting an upload into parts for its turns keeps each line once, in order, under its own number.
 - Each line gets one outcome, in order. It's skipped exactly if the mode is stop-on-error and an
   earlier entry failed. Otherwise it's attempted, on the state that the lines before it left.
+- A batch that's run in pieces gets those same outcomes and that same state, wherever it's cut.
 - A batch that stops leaves the state that the entries before its failure made.
 - An attempted line gets a parse error exactly if the parser refuses it. Neither such a line nor a
   refused call changes the state.

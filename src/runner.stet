@@ -3,6 +3,7 @@ import json { Json }
 import server/http
 import server/store
 import ./calls
+import ./expected { Lines }
 import ./hypervisor { Hypervisor, allows, has_effect }
 import ./outcomes { Outcome }
 
@@ -20,7 +21,11 @@ pub type Run {
 
 pub Run is store.Row
 
-pub fn Run.new(mode: Mode) -> Run { Run { mode } }
+pub fn Run.new(mode: Mode) -> Run {
+  claim every batch: Lines { expected.is_run(result, mode, batch, 0) }
+
+  Run { mode }
+}
 
 fn attempt(edit hypervisor: Hypervisor, line: [u8]) -> Outcome {
   claim never panics
@@ -68,6 +73,13 @@ pub fn Run.advance(edit self, lines: [[u8]]) -> List<Outcome> {
     }
   }
 
+  // It makes no difference where a batch is cut, since each piece does its part of the whole.
+  claim every batch: Lines {
+    every start: Size {
+      expected.carries_on(batch, start, old self, lines, result, self)
+    }
+  }
+
   var outcomes = List<Outcome>()
   for done, line in lines {
     invariant outcomes.size == done and @mode == old @mode
@@ -76,20 +88,44 @@ pub fn Run.advance(edit self, lines: [[u8]]) -> List<Outcome> {
       identical(@hypervisor, replay(old @hypervisor, lines[..done]))
     }
 
-    outcomes.push(@step(line))
+    invariant every batch: Lines {
+      every start: Size {
+        expected.carries_on(batch, start, old self, lines[..done], outcomes, self)
+      }
+    }
+
+    spec was = self
+    outcome = @step(line)
+    prove every batch: Lines {
+      every start: Size {
+        expected.carries_on(
+          batch,
+          start,
+          old self,
+          lines[..done] + [line],
+          outcomes + [outcome],
+          self,
+        )
+      }
+    } by {
+      expected.one_more(batch, start, old self, lines[..done], outcomes, was, line, outcome, self)
+    }
+
+    prove lines[..done] + [line] == lines[..done + 1]
+    outcomes.push(outcome)
   }
 
   outcomes
 }
 
-// The rest is only for the claims above.
+// The rest is only for claims.
 
 fn parses(line: [u8]) -> Bool {
   _ = calls.parse(line) catch _ { return false }
   true
 }
 
-fn attempted(take hypervisor: Hypervisor, line: [u8]) -> (Outcome, Hypervisor) {
+pub fn attempted(take hypervisor: Hypervisor, line: [u8]) -> (Outcome, Hypervisor) {
   claim never panics
   claim terminates
 
@@ -99,7 +135,7 @@ fn attempted(take hypervisor: Hypervisor, line: [u8]) -> (Outcome, Hypervisor) {
 }
 
 // The state after attempting each line in turn, whatever happens.
-spec fn replay(start: Hypervisor, lines: [[u8]]) -> Hypervisor {
+pub spec fn replay(start: Hypervisor, lines: [[u8]]) -> Hypervisor {
   last = lines.last() else return start
   attempted(replay(start, lines[..lines.size - 1]), last).1
 }

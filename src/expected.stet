@@ -1,0 +1,109 @@
+// What the brief says a whole batch gives, for claims to compare with. Nothing here runs.
+import ./hypervisor { Hypervisor }
+import ./outcomes { Outcome }
+import ./runner { Mode, Run, attempted, replay }
+
+pub type Lines = List<List<u8>>
+
+// The state after attempting a batch's first `count` entries.
+spec fn state_after(lines: Lines, count: Int) -> Hypervisor {
+  replay(Hypervisor(), lines[..count.clamp(0, lines.size)])
+}
+
+// What the entry at this index gives if it's attempted.
+spec fn attempt_of(lines: Lines, at: Int) -> Outcome {
+  attempted(state_after(lines, at), lines.get(at) else []).0
+}
+
+// The index of the entry that stops the batch, or its size if none does.
+spec fn stop_at(mode: Mode, lines: Lines) -> Int {
+  claim 0 <= result <= lines.size
+
+  if mode is :continue_on_error { return lines.size }
+  range_list(0, lines.size).find_where(at => attempt_of(lines, at) is not :ok) else lines.size
+}
+
+// Under stop-on-error, every entry after the first failure is skipped. Any other is attempted.
+pub spec fn outcomes(mode: Mode, lines: Lines) -> List<Outcome> {
+  claim result.size == lines.size
+
+  range_list(0, lines.size).map(at => {
+    if at > stop_at(mode, lines) { Outcome.skipped } else { attempt_of(lines, at) }
+  })
+}
+
+// Whether this is the run of a batch that has had `done` of its entries. Once it has stopped, its
+// state is that of the entries before the failure.
+pub spec fn is_run(run: Run, mode: Mode, lines: Lines, done: Int) -> Bool {
+  stop = stop_at(mode, lines)
+  run.mode == mode
+    and run.is_stopped == (stop < done)
+    and identical(run.hypervisor, state_after(lines, min(done, stop)))
+}
+
+// If `was` had run the batch's first `start` entries, and `part` is the lines that come next, then
+// `given` is their outcomes and `now` has run them too.
+pub spec fn carries_on(
+  lines: Lines,
+  start: Int,
+  was: Run,
+  part: [[u8]],
+  given: [Outcome],
+  now: Run,
+) -> Bool {
+  end = start + part.size
+  if 0 <= start
+      and end <= lines.size
+      and part == lines[start..end]
+      and is_run(was, was.mode, lines, start) {
+    given == outcomes(was.mode, lines)[start..end] and is_run(now, was.mode, lines, end)
+  } else {
+    true
+  }
+}
+
+spec fn is_step(was: Run, line: [u8], outcome: Outcome, now: Run) -> Bool {
+  now.mode == was.mode
+    and if was.is_stopped {
+      outcome is :skipped and identical(now, was)
+    } else {
+      identical((outcome, now.hypervisor), attempted(was.hypervisor, line))
+        and now.is_stopped == (was.mode is :stop_on_error and outcome is not :ok)
+        and (outcome is :ok or identical(now.hypervisor, was.hypervisor))
+    }
+}
+
+proof fn step_is_right(lines: Lines, at: Int, was: Run, outcome: Outcome, now: Run) {
+  require 0 <= at < lines.size,
+    is_run(was, was.mode, lines, at),
+    is_step(was, lines[at], outcome, now)
+
+  claim outcome == outcomes(was.mode, lines)[at] and is_run(now, was.mode, lines, at + 1)
+
+  prove lines[..at + 1][..at] == lines[..at]
+}
+
+pub proof fn one_more(
+  lines: Lines,
+  start: Int,
+  first: Run,
+  part: [[u8]],
+  given: [Outcome],
+  was: Run,
+  line: [u8],
+  outcome: Outcome,
+  now: Run,
+) {
+  require carries_on(lines, start, first, part, given, was), is_step(was, line, outcome, now)
+
+  claim carries_on(lines, start, first, part + [line], given + [outcome], now)
+
+  at = start + part.size
+  if 0 <= start
+      and at < lines.size
+      and part + [line] == lines[start..at + 1]
+      and is_run(first, first.mode, lines, start) {
+    prove part == lines[start..at] and line == lines[at]
+    step_is_right(lines, at, was, outcome, now)
+  }
+}
