@@ -23,6 +23,8 @@ pub data Tally is Json { ok: Size = 0, failed: Size = 0, skipped: Size = 0 }
 pub fn Tally.done(self) -> Int { @ok + @failed + @skipped }
 
 pub fn Tally.add(edit self, outcomes: [Outcome]) {
+  claim @ok + @failed + @skipped == old @ok + old @failed + old @skipped + outcomes.size
+
   @ok += outcomes.count(outcome => outcome is :ok)
   @failed += outcomes.count(outcome => outcome.is_failure())
   @skipped += outcomes.count(outcome => outcome is :skipped)

@@ -7,6 +7,8 @@ import server/private_rows { Private }
 import server/rules
 import ./access { Viewer }
 import ./batch { Batch, Piece, Reports }
+import ./course { Upload, is_on_course }
+import ./expected
 import ./inventory
 import ./outcomes
 import ./runner { Run }
@@ -45,14 +47,33 @@ fn Turn.save(self, edit state: State, take next: Batch) -> Bool {
 
 // A batch has no saved Run until some of its entries have been run.
 fn Turn.load_run(self, saved: State) -> Run {
+  proved require @is_running_in(saved)
+  claim every upload: Upload {
+    if is_on_course(saved, @key, upload) {
+      expected.is_run(result, upload.mode, upload.lines, course.done(@batch))
+    }
+  }
+
   @viewer.open(saved.runs.get(@key) else return Run(@batch.mode))
 }
 
 fn Turn.run_entries(self, saved: State) {
+  proved require @is_running_in(saved)
+
+  (piece, run) = @run_next_part(saved)
+  database.change(rules.no_caller(), (state, _) => @save_piece(edit state, piece, run))
+}
+
+fn Turn.run_next_part(self, saved: State) -> (Piece, Run) {
+  proved require @is_running_in(saved)
+  claim every upload: Upload {
+    if is_on_course(saved, @key, upload) { @is_next(upload, result.0, result.1) }
+  }
+
   input = saved.inputs.get(@place()) else panic("an entry that hasn't been run has its input")
   var run = @load_run(saved)
   piece = Piece { outcomes: run.advance(uploads.entries_in(@viewer.open(input).text)) }
-  database.change(rules.no_caller(), (state, _) => @save_piece(edit state, piece, run))
+  (piece, run)
 }
 
 // The key of this turn's input, and then of its outcomes.
@@ -60,6 +81,18 @@ fn Turn.place(self) -> (Text, Text, Int) { (@key.0, @key.1, @batch.tally.done() 
 
 fn Turn.save_piece(self, edit state: State, piece: Piece, run: Run) {
   require @batch.stage is :running
+
+  // This holds whatever has been saved since the turn began, even by another turn of this batch.
+  claim every upload: Upload {
+    if is_on_course(old state, @key, upload) and @is_next(upload, piece, run) {
+      is_on_course(state, @key, upload)
+    }
+  }
+
+  claim course.leaves_others(old state, state, @key)
+
+  // If the batch is as the turn found it, the work is saved.
+  claim if @is_running_in(old state) { course.contents(state.pieces.row(@place())) == some(piece) }
 
   var next = copy @batch
   next.tally.add(piece.outcomes)
@@ -71,6 +104,8 @@ fn Turn.save_piece(self, edit state: State, piece: Piece, run: Run) {
 
 // The hypervisor moves to a file, so that a finished batch doesn't keep it in memory.
 fn Turn.write_state_file(self, saved: State) {
+  proved require @is_running_in(saved)
+
   contents = inventory.state_file(@load_run(saved).hypervisor)
   attachments.create_many(
     rules.no_caller(),
@@ -84,6 +119,7 @@ fn Turn.write_state_file(self, saved: State) {
 
 fn Turn.save_state_file(self, edit state: State, file: File) {
   require @batch.stage is :running and @batch.tally.done() == @batch.entries
+  claim course.is_kept(old state, state)
 
   if @save(edit state, Batch { ..@batch, stage: :reporting(file) }) { state.runs.remove(@key) }
 }
@@ -109,7 +145,22 @@ fn Turn.write_result_file(self) {
 }
 
 fn Turn.save_result_file(self, edit state: State, results: File) {
+  claim course.is_kept(old state, state)
+
   :reporting(state_file) = @batch.stage else panic("the state file is written first")
   reports = Reports { results, state: state_file }
   _ = @save(edit state, Batch { ..@batch, stage: :finished(reports) })
+}
+
+// The rest is only for claims.
+
+spec fn Turn.is_running_in(self, state: State) -> Bool {
+  @batch.stage is :running and course.contents(state.batches.row(@key)) == some(@batch)
+}
+
+// Whether these are the batch's next outcomes, and its run after them.
+spec fn Turn.is_next(self, upload: Upload, piece: Piece, run: Run) -> Bool {
+  start = course.done(@batch)
+  course.is_right_piece(upload, start, piece)
+    and expected.is_run(run, upload.mode, upload.lines, start + piece.outcomes.size)
 }

@@ -1,0 +1,83 @@
+// What it means for a batch's saved rows to be right, for claims to use. Nothing here runs.
+// An upload puts a batch on course, and each turn is proved to keep it there.
+import server/private_rows { Private }
+import ./batch { Batch, Piece }
+import ./expected { Lines }
+import ./runner { Mode, Run }
+import ./state { BatchKey, State }
+import ./uploads
+
+// What an operator asked for. The store doesn't keep all of its lines, so claims take it as given.
+pub data Upload { mode: Mode, lines: Lines }
+
+// The lines that wait are the upload's, and the outcomes and the hypervisor are what those before
+// them should give. It doesn't say that no row is missing, which `State.rules` checks.
+pub spec fn is_on_course(state: State, key: BatchKey, upload: Upload) -> Bool {
+  has_right_inputs(state, key, upload)
+    and has_right_pieces(state, key, upload)
+    and has_right_run(state, key, upload)
+}
+
+spec fn has_right_inputs(state: State, key: BatchKey, upload: Upload) -> Bool {
+  every first: Int {
+    if contents(state.inputs.row((key.0, key.1, first))) is some(input) {
+      uploads.has_lines(input.text, upload.lines, first)
+    }
+  }
+}
+
+spec fn has_right_pieces(state: State, key: BatchKey, upload: Upload) -> Bool {
+  every first: Int {
+    if contents(state.pieces.row((key.0, key.1, first))) is some(piece) {
+      is_right_piece(upload, first - 1, piece)
+    }
+  }
+}
+
+spec fn has_right_run(state: State, key: BatchKey, upload: Upload) -> Bool {
+  batch = contents(state.batches.row(key)) else return true
+  if batch.mode != upload.mode or batch.entries != upload.lines.size { return false }
+  if batch.stage is not :running { return true }
+  run = contents(state.runs.row(key)) else return done(batch) == 0
+  expected.is_run(run, upload.mode, upload.lines, done(batch))
+}
+
+// Whether these are the right outcomes for the entries that follow the first `start`.
+pub spec fn is_right_piece(upload: Upload, start: Int, piece: Piece) -> Bool {
+  end = start + piece.outcomes.size
+  0 <= start
+    and end <= upload.lines.size
+    and piece.outcomes == expected.outcomes(upload.mode, upload.lines)[start..end]
+}
+
+pub spec fn done(batch: Batch) -> Int { batch.tally.ok + batch.tally.failed + batch.tally.skipped }
+
+pub spec fn is_unused(state: State, key: BatchKey) -> Bool {
+  state.runs.row(key) is none and every first: Int {
+    state.inputs.row((key.0, key.1, first)) is none
+      and state.pieces.row((key.0, key.1, first)) is none
+  }
+}
+
+// Whether every batch that was on course still is.
+pub spec fn is_kept(was: State, now: State) -> Bool {
+  every key: BatchKey {
+    every upload: Upload {
+      if is_on_course(was, key, upload) { is_on_course(now, key, upload) }
+    }
+  }
+}
+
+// The same, apart from one batch.
+pub spec fn leaves_others(was: State, now: State, changed: BatchKey) -> Bool {
+  every key: BatchKey {
+    every upload: Upload {
+      if key != changed and is_on_course(was, key, upload) { is_on_course(now, key, upload) }
+    }
+  }
+}
+
+pub spec fn contents<T: Copy>(row: Private<T>?) -> T? {
+  stored = try row
+  stored.read(private_rows.read_as(stored.owner))
+}
