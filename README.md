@@ -84,10 +84,10 @@ A batch may have 60 MiB and 1,000,000 entries. A team can't upload while it has 
   refused call changes the state.
 - A line that parses is `ok` exactly if the table of calls allows its call in that state. The call
   has then made its change, and no other.
-- If a batch's saved rows are right for its upload, they still are after a turn, whatever was saved
+- A new batch's saved rows are right for its upload, and they still are after a turn, whatever was saved
   while that turn ran. A turn doesn't disturb another batch's rows.
-- The text that's written for some outcomes has one line of four columns for each, in order, with
-  its entry's number and its own status.
+- The result file that's written from those rows has one line of four columns for each entry, in
+  order, with its number and its own status. It never ends early.
 - Running machines never have more memory than the host, and no disk is attached to a missing machine.
 - No route or worker changes a batch's mode, name or upload. Its stages only go forward, and once it
   has finished, its counts and its files never change.

@@ -3,6 +3,7 @@
 import server/private_rows { Private }
 import ./batch { Batch, Piece }
 import ./expected { Lines }
+import ./outcomes
 import ./runner { Mode, Run }
 import ./state { BatchKey, State }
 import ./uploads
@@ -48,6 +49,23 @@ pub spec fn is_right_piece(upload: Upload, start: Int, piece: Piece) -> Bool {
   0 <= start
     and end <= upload.lines.size
     and piece.outcomes == expected.outcomes(upload.mode, upload.lines)[start..end]
+}
+
+// Whether the file has exactly one line for each of the first `count` entries, with its outcome.
+pub spec fn is_result_file(file: [u8], upload: Upload, count: Int) -> Bool {
+  0 <= count <= upload.lines.size
+    and outcomes.reports(file, 1, expected.outcomes(upload.mode, upload.lines)[..count])
+}
+
+pub proof fn result_file_grows(file: [u8], upload: Upload, count: Int, piece: Piece, more: [u8]) {
+  require is_result_file(file, upload, count), is_right_piece(upload, count, piece)
+  require outcomes.reports(more, count + 1, piece.outcomes)
+
+  claim is_result_file(file + more, upload, count + piece.outcomes.size)
+
+  all = expected.outcomes(upload.mode, upload.lines)
+  outcomes.reports_join(file, 1, all[..count], more, piece.outcomes)
+  prove all[..count] + piece.outcomes == all[..count + piece.outcomes.size]
 }
 
 pub spec fn done(batch: Batch) -> Int { batch.tally.ok + batch.tally.failed + batch.tally.skipped }

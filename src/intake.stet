@@ -6,10 +6,11 @@ import server/private_rows { Private }
 import server/rules
 import server/verbs { Verbs }
 import ./access { Viewer }
-import ./batch { Batch, BatchName, EntryCount, Input, max_entries }
+import ./batch { Batch, BatchName, EntryCount, Input, Tally, max_entries }
+import ./course { Upload }
 import ./runner { Mode }
-import ./state { database, State }
-import ./uploads
+import ./state { BatchKey, database, State }
+import ./uploads { Layout }
 
 // This has to fit in one change, and in one row if it's a single line. Each can hold 64 MiB.
 const max_upload_bytes = 60 << 20
@@ -66,15 +67,35 @@ fn upload(caller: SignedIn<Text>, request: Request, new: NewBatch, body: http.Bo
       check_quota(state, viewer, tx.files.bytes_used_by(team))
 
       id = tx.new_id()
-      state.batches.insert(viewer.key(id), Private(team, batch))
-      for part in layout.parts {
-        input = Input { text: copy body.bytes[part.start..part.end] }
-        state.inputs.insert((team, id, part.first), Private(team, input))
-      }
-
+      add_batch(edit state, viewer.key(id), batch, body.bytes, layout)
       Created(batch.summary(id)).respond()
     },
   )
+}
+
+// Saves a new batch, with the lines for each of its turns.
+fn add_batch(edit state: State, key: BatchKey, batch: Batch, contents: [u8], layout: Layout) {
+  require batch.entries == layout.entries and batch.tally == Tally {}
+
+  claim every upload: Upload {
+    if upload.mode == batch.mode
+        and upload.lines == uploads.lines_of(contents)
+        and uploads.is_layout_of(contents, layout)
+        and course.is_unused(old state, key) {
+      course.is_on_course(state, key, upload)
+    }
+  }
+
+  claim course.contents(state.batches.row(key)) == some(batch)
+  claim every part in layout.parts { state.inputs.row((key.0, key.1, part.first)) is not none }
+  claim course.leaves_others(old state, state, key)
+
+  (team, id) = key
+  state.batches.insert(key, Private(team, batch))
+  for part in layout.parts {
+    input = Input { text: copy contents[part.start..part.end] }
+    state.inputs.insert((team, id, part.first), Private(team, input))
+  }
 }
 
 // Returns none unless the team already has a batch under this one's idempotency key.

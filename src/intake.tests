@@ -1,6 +1,6 @@
 import ./batch { Reports, Stage }
 
-fn add_batch(edit state: State, stage: Stage, upload: File) {
+fn add_sample(edit state: State, stage: Stage, upload: File) {
   batch = Batch {
     name: "",
     mode: :stop_on_error,
@@ -25,7 +25,7 @@ test "a team can't upload once it has 1 GiB of files, or 1,000 batches" {
   file = attachments.fake_file()
   for _ in 0..1000 {
     check_team(state, "red")
-    add_batch(edit state, :finished(Reports { results: file, state: file }), file)
+    add_sample(edit state, :finished(Reports { results: file, state: file }), file)
   }
 
   expect check_team(state, "red") fails error.Error { status: 403, .. }
@@ -38,7 +38,7 @@ test "a team can't upload while it has 100 unfinished batches, or 256 MiB of the
   file = attachments.fake_file("a".repeat(size))
   for _ in 0..count {
     check_team(state, "red")
-    add_batch(edit state, :running, file)
+    add_sample(edit state, :running, file)
   }
 
   expect check_team(state, "red") fails error.Error { status: 429, .. }

@@ -125,6 +125,26 @@ test "a batch that's deleted while it runs leaves nothing behind" {
   })
 }
 
+test "a batch can be deleted at any stage, and is then left alone" {
+  with_server(() => {
+    (ann, since) = (operator("ann", "red"), scenarios.checkpoint())
+    set_disk_fault(:slow(100ms))
+    for tenths in 0..20 {
+      path = upload(ann, "continue", three_turns())
+      wait(100ms * tenths)
+      expect ann.delete(path).status() == 204
+    }
+
+    expect becomes_true(1m, () => scenarios.count_files_containing("wrong_state\t") == 0)
+    expect ["batches", "runs", "inputs", "pieces"].all(name => stored_rows(name).is_empty())
+
+    // Nothing goes on trying to run them.
+    wait(1m)
+    later = scenarios.checkpoint()
+    expect scenarios.consistently(1m, () => not later.was_logged("tried again"))
+  })
+}
+
 test "one team's many long batches don't hold up another's" {
   with_server(() => {
     (ann, bo) = (operator("ann", "red"), operator("bo", "blue"))

@@ -125,23 +125,59 @@ fn Turn.save_state_file(self, edit state: State, file: File) {
 }
 
 fn Turn.write_result_file(self) {
-  (team, id) = @key
-  var first = 1
+  var written: Size = 0
   attachments.create(
     rules.no_caller(),
-    team,
+    @viewer.team(),
     database.upload_folder(),
     max_report_bytes,
     () => {
       if not tasks.yield_now() { fail error.unavailable("the server is stopping") }
-      piece = @viewer.open(try database.state().pieces.get((team, id, first)))
-      lines = outcomes.result_lines(first, piece.outcomes)
-      first += piece.outcomes.size
-      lines.into_bytes()
+      @next_results(database.state(), edit written)
     },
     database,
     (state, _, results) => @save_result_file(edit state, results),
   )
+}
+
+// Returns the result file's next lines, after those of the first `written` entries, and counts
+// them.
+fn Turn.next_results(self, saved: State, edit written: Size) -> List<u8>? {
+  // The file ends after its last entry, and no sooner.
+  claim if succeeds { (result is none) == (old written == @batch.entries) }
+  claim fails
+    == (old written != @batch.entries
+      and saved.pieces.row((@key.0, @key.1, old written + 1)) is none)
+
+  // A file that was right so far is still right with these lines.
+  claim every upload: Upload {
+    every file: List<u8> {
+      if succeeds
+          and is_on_course(saved, @key, upload)
+          and course.is_result_file(file, upload, old written) {
+        course.is_result_file(file + (result else []), upload, written)
+      }
+    }
+  }
+
+  if written == @batch.entries { return none }
+  stored = saved.pieces.get((@key.0, @key.1, written + 1))
+    else fail error.conflict("its outcomes are gone, so it may have been deleted")
+  piece = @viewer.open(stored)
+  lines = outcomes.result_lines(written + 1, piece.outcomes)
+  prove every upload: Upload {
+    every file: List<u8> {
+      if course.is_right_piece(upload, written, piece)
+          and course.is_result_file(file, upload, written) {
+        course.is_result_file(file + lines, upload, written + piece.outcomes.size)
+      }
+    }
+  } by {
+    course.result_file_grows(file, upload, written, piece, lines)
+  }
+
+  written += piece.outcomes.size
+  lines.into_bytes()
 }
 
 fn Turn.save_result_file(self, edit state: State, results: File) {

@@ -9,14 +9,7 @@ pub data Layout { entries: Size, parts: List<Part> }
 pub fn lay_out(upload: [u8], part_bytes: Size) -> Layout {
   require part_bytes > 0
 
-  claim result.entries == lines_of(upload).size
-
-  // The parts have each line once, in order, under its own number.
-  claim every at, part in result.parts {
-    is_part_of(upload, part) and part.first == entry_after(upload, result.parts[..at])
-  }
-
-  claim entry_after(upload, result.parts) == result.entries + 1
+  claim is_layout_of(upload, result)
 
   var entries: Size = 0, parts = List<Part>(), start: Size = 0
   while start < upload.size {
@@ -62,13 +55,22 @@ pub spec fn has_lines(text: [u8], lines: [List<u8>], first: Int) -> Bool {
   1 <= first <= end <= lines.size and lines_of(text) == lines[first - 1..end]
 }
 
-pub spec fn is_part_of(upload: [u8], part: Part) -> Bool {
+// Whether the parts have each line once, in order, under its own number.
+pub spec fn is_layout_of(upload: [u8], layout: Layout) -> Bool {
+  layout.entries == lines_of(upload).size
+    and entry_after(upload, layout.parts) == layout.entries + 1
+    and every at, part in layout.parts {
+      is_part_of(upload, part) and part.first == entry_after(upload, layout.parts[..at])
+    }
+}
+
+spec fn is_part_of(upload: [u8], part: Part) -> Bool {
   part.start < part.end <= upload.size
     and has_lines(upload[part.start..part.end], lines_of(upload), part.first)
 }
 
 // The number of the entry that follows the last of these parts.
-pub spec fn entry_after(upload: [u8], parts: [Part]) -> Int {
+spec fn entry_after(upload: [u8], parts: [Part]) -> Int {
   last = parts.last() else return 1
   last.first + lines_of(upload.slice(last.start, last.end) else []).size
 }
