@@ -99,5 +99,6 @@ outcomes never change and agree with their batch's mode and counts, a batch's li
 hypervisor change only in its own turns, a deleted batch leaves no rows, only a batch's team adds or deletes it, and only an admin changes teams.
 
 **Only tested:** which lines parse and as what call, which reason a refusal gives, storing
-the two files, going on after a crash or a full disk, fair turns, each route keeping teams apart,
+the two files, going on after a crash or a full disk, fair turns, each route keeping teams apart
+and giving no sign of another team's batch,
 quotas, events, comparisons and the pages' HTML. The pages' script has no automated test.

@@ -3,6 +3,7 @@ import tasks
 import server/access_test { Customer }
 import server/request_search
 import server/scenarios
+import server/two_worlds
 import ./scenes { admin, operator, set_team, sign_up, try_upload, upload }
 
 fn with_server(scenario: fn()) { scenarios.run(main, settings: scenes.settings, scenario) }
@@ -105,4 +106,22 @@ test "each route keeps teams apart" with scenarios {
 
 test "no sequence of requests breaks a rule" (seed: request_search.Seed) with scenarios {
   request_search.run(with_server, seed, set_up_team)
+}
+
+// The access test knows a leak by a team's own text, and /results and /events have none. This one
+// compares every byte that outsiders are sent, with and without red's batch. The admin isn't an
+// outsider, since they can put themselves in any team.
+test "nobody outside a team can tell that it has a batch" with scenarios {
+  set_time_limit(5m)
+  two_worlds.run(with_server, worlds => {
+    (ann, bo, cy) = (operator("ann", "red"), operator("bo", "blue"), sign_up("cy"))
+    _ = scenes.finished(bo, upload(bo, "continue", "nonsense\n"))
+    _ = worlds.secretly(owner: ann, outsiders: [bo, cy, scenarios.anonymous()], () => {
+      reply = try_upload(ann, "continue", "create_disk d 1\nstart_machine m\n")
+      _ = scenes.finished(ann, "/batches/{reply.text_at("id")}")
+      reply
+    })
+
+    _ = scenes.finished(bo, upload(bo, "continue", "create_disk d 1\n"))
+  })
 }
