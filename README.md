@@ -91,6 +91,8 @@ A batch may have 60 MiB and 1,000,000 entries. A team can't upload while it has 
 - Running machines never have more memory than the host, and no disk is attached to a missing machine.
 - No route or worker changes a batch's mode, name or upload. Its stages only go forward, and once it
   has finished, its counts and its files never change.
+- Looking up a batch for its summary, its files or its events finds it exactly if the caller's team
+  has it. Another team's batches make no difference to the answer, or to the refusal.
 - Stored batches and outcomes are opened only with a team's rights, which an operator gets for their
   own team alone. The workers and the store's rules can open any team's.
 

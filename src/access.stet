@@ -3,6 +3,7 @@ import error
 import server/http
 import server/private_rows { Private, Reader }
 import ./batch { Batch }
+import ./course
 import ./outcomes { Outcome }
 import ./state { BatchKey, State }
 
@@ -11,6 +12,7 @@ pub check Viewer { reader: Reader }
 
 // This looks up the team each time, so someone who is taken out of it loses access at once.
 pub fn viewer_for(state: State, caller: http.SignedIn<Text>) -> Viewer {
+  claim succeeds == (state.teams.row(caller.id) is not none)
   claim if succeeds {
     state.teams.row(caller.id) is some(team) and result.reader.owner == team
   }
@@ -37,6 +39,17 @@ pub fn batch(state: State, viewer: Viewer, id: Str) -> Batch {
   viewer.open(error.found(state.batches.get(viewer.key(id))))
 }
 
+// The batch behind its summary, its three files and its events.
+pub fn own_batch(state: State, caller: http.SignedIn<Text>, id: Str) -> Batch {
+  claim if state.teams.row(caller.id) is some(team) and state.batches.row((team, id)) is some(row) {
+    succeeds and some(result) == course.contents(some(row))
+  } else {
+    fails
+  }
+
+  batch(state, viewer_for(state, caller), id)
+}
+
 // Returns up to `limit` of a batch's saved outcomes, starting after entry number `after`.
 pub fn outcomes(state: State, viewer: Viewer, id: Str, after: Size, limit: Size) -> List<Outcome> {
   key = viewer.key(id)
@@ -57,4 +70,30 @@ pub fn outcomes(state: State, viewer: Viewer, id: Str, after: Size, limit: Size)
   }
 
   found
+}
+
+// The rest is only for a proof.
+
+type Answer = found(Batch) | refused(error.Error)
+
+fn answer(state: State, caller: http.SignedIn<Text>, id: Str) -> Answer {
+  :found(own_batch(state, caller, id) catch failure { return :refused(failure) })
+}
+
+// Adding, changing or deleting another team's batch makes no difference to what a caller finds, or
+// to how they're refused.
+pub fn hides_other_teams(
+  edit state: State,
+  caller: http.SignedIn<Text>,
+  id: Str,
+  other: BatchKey,
+  row: Private<Batch>?,
+) -> ProofOnly<Bool> fails nothing {
+  claim result
+
+  if state.teams.get(caller.id) == some(other.0) { return proof_only(true) }
+  before = answer(state, caller, id)
+  if row is some(stored) { state.batches.put(other, stored) } else { state.batches.remove(other) }
+  after = answer(state, caller, id)
+  proof_only(identical(before, after))
 }

@@ -34,7 +34,7 @@ pub fn list(caller: SignedIn<Text>, request: Request, wanted: Wanted) -> BatchLi
 }
 
 fn find(caller: SignedIn<Text>, request: Request, id: Str) -> Batch {
-  database.read(request, state => access.batch(state, access.viewer_for(state, caller), id))
+  database.read(request, state => access.own_batch(state, caller, id))
 }
 
 fn show(caller: SignedIn<Text>, request: Request, id: Str) -> Summary {

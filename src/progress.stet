@@ -39,8 +39,7 @@ pub fn list_entries(
 // entries that it wants, so a page isn't sent a million that it has no room to show.
 fn watch(caller: SignedIn<Text>, edit out: http.Stream, request: Request, id: Str) {
   updates.notify_on_change(request, caller.id, edit out, () => {
-    state = database.state()
-    batch = access.batch(state, access.viewer_for(state, caller), id)
+    batch = access.own_batch(database.state(), caller, id)
     (batch.tally.done(), batch.is_finished())
   })
 }
