@@ -103,4 +103,5 @@ hypervisor change only in its own turns, a deleted batch leaves no rows, only a 
 **Only tested:** which lines parse and as what call, which reason a refusal gives, storing
 the two files, going on after a crash or a full disk, fair turns, each route keeping teams apart
 and giving no sign of another team's batch,
-quotas, events, comparisons and the pages' HTML. The pages' script has no automated test.
+quotas, events, comparisons and the pages' HTML. No test runs the pages' script, but the
+elements, routes and fields that it names are tested against the server.
