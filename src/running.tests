@@ -1,7 +1,10 @@
 // Scenes of batches being run, on a simulated network, disk and clock.
 import tasks
 import server/scenarios { Reply, becomes_true, set_disk_fault, stored_rows, wait }
+import ./inventory
 import ./main
+import ./outcomes
+import ./runner { Run }
 import ./scenes { finished, operator, three_turns, upload, wide }
 
 with scenarios
@@ -45,6 +48,46 @@ test "whatever fails, an accepted batch is run, and each entry is applied once" 
     expect ann.get("{path}/results").body == stopped_results
     expect ann.get("{path}/state").body == stopped_state
     expect ann.get("/batches").int_at("batches.size") == 1
+  })
+}
+
+// With so few lines, many calls succeed, and each depends on those before it.
+table Step | line: Str {
+  create   | "create_machine a 64"
+  start    | "start_machine a"
+  snapshot | "take_snapshot a s"
+  resize   | "set_memory a 32"
+  restore  | "restore_snapshot a s"
+  blank    | ""
+}
+
+type Steps = List<Step> where it.size <= 8
+
+// The proofs cover each step. This covers the code that joins them, from the request to the files.
+test "the server's two files are those of one run in memory, wherever the power fails" (
+  steps: Steps,
+  stops_on_error: Bool,
+  tenths_before_loss: u8,
+) {
+  lines = ["create_machine a 128"].list() + steps.map(step => step.line)
+  var run = Run(if stops_on_error { :stop_on_error } else { :continue_on_error })
+  results = outcomes.result_lines(1, run.advance(lines.map(line => line.bytes)))
+
+  with_server(() => {
+    ann = operator("ann", "red")
+    set_disk_fault(:slow(100ms))
+    path = upload(
+      ann,
+      if stops_on_error { "stop_on_error" } else { "continue" },
+      lines.map(wide).join(""),
+    )
+    wait(100ms * (tenths_before_loss % 12))
+    scenarios.power_loss()
+    scenarios.start([])
+
+    _ = finished(ann, path)
+    expect ann.get("{path}/results").body == results
+    expect ann.get("{path}/state").body == inventory.state_file(run.hypervisor)
   })
 }
 
