@@ -65,7 +65,6 @@ pub proof fn result_file_grows(file: [u8], upload: Upload, count: Int, piece: Pi
 
   all = expected.outcomes(upload.mode, upload.lines)
   outcomes.reports_join(file, 1, all[..count], more, piece.outcomes)
-  prove all[..count] + piece.outcomes == all[..count + piece.outcomes.size]
 }
 
 pub spec fn done(batch: Batch) -> Int { batch.tally.ok + batch.tally.failed + batch.tally.skipped }

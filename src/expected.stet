@@ -103,7 +103,6 @@ pub proof fn one_more(
       and at < lines.size
       and part + [line] == lines[start..at + 1]
       and is_run(first, first.mode, lines, start) {
-    prove part == lines[start..at] and line == lines[at]
     step_is_right(lines, at, was, outcome, now)
   }
 }

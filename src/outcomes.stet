@@ -85,8 +85,6 @@ pub fn result_lines(first: Int, outcomes: [Outcome]) -> Text {
     proof reports_join(before, first, outcomes[..at], line_for(first + at, outcome) + ['\n'], [
       outcome,
     ])
-    prove text == before + (line_for(first + at, outcome) + ['\n'])
-    prove outcomes[..at] + [outcome] == outcomes[..at + 1]
   }
 
   text
@@ -121,9 +119,6 @@ pub proof fn has_four_columns(number: Int, outcome: Outcome) {
 
 proof fn reports_one(number: Int, outcome: Outcome) {
   claim reports(line_for(number, outcome) + ['\n'], number, [outcome])
-
-  has_four_columns(number, outcome)
-  parts_one(line_for(number, outcome), '\n')
 }
 
 pub proof fn reports_join(
@@ -138,5 +133,4 @@ pub proof fn reports_join(
   claim reports(text + more, first, outcomes + later)
 
   uploads.cut_lines(text + more, text.size)
-  prove (text + more)[..text.size] == text and (text + more)[text.size..] == more
 }

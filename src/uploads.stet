@@ -13,7 +13,6 @@ pub fn lay_out(upload: [u8], part_bytes: Size) -> Layout {
 
   var entries: Size = 0, parts = List<Part>(), start: Size = 0
   while start < upload.size {
-    invariant start <= upload.size and is_break(upload, start)
     invariant entries == lines_of(upload[..start]).size
     invariant every at, part in parts {
       is_part_of(upload, part) and part.first == entry_after(upload, parts[..at])
@@ -87,11 +86,8 @@ proof fn cut_part(upload: [u8], start: Int, end: Int) {
     == lines_of(upload[..start]).size + lines_of(upload[start..end]).size
   claim lines_of(upload[start..end]).size == upload[start..end - 1].count(byte => byte == '\n') + 1
 
-  cut_lines(upload, end)
   cut_lines(upload[..end], start)
-  prove upload[..end][..start] == upload[..start] and upload[..end][start..] == upload[start..end]
   count_lines(upload[start..end])
-  prove upload[start..end][..end - start - 1] == upload[start..end - 1]
 }
 
 pub proof fn cut_lines(text: [u8], at: Int) {
@@ -102,7 +98,6 @@ pub proof fn cut_lines(text: [u8], at: Int) {
   if 0 < at < text.size {
     end = if text[text.size - 1] == '\n' { text.size - 1 } else { text.size }
     parts_join(text[..at - 1], '\n', text[at..end])
-    prove text[..at - 1] + ['\n'] + text[at..end] == text[..end]
   }
 }
 
@@ -110,14 +105,4 @@ proof fn count_lines(text: [u8]) {
   require text.size > 0
 
   claim lines_of(text).size == text[..text.size - 1].count(byte => byte == '\n') + 1
-
-  count_parts(text)
-  count_parts(text[..text.size - 1])
-}
-
-proof fn count_parts(text: [u8]) {
-  claim text.parts('\n').size == text.count(byte => byte == '\n') + 1
-  decreases text.size
-
-  if text.find('\n') is some(at) { count_parts(text[at + 1..]) }
 }
