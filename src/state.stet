@@ -3,6 +3,7 @@ import server/private_rows { Private }
 import server/saved_state { Tx }
 import server/store
 import ./batch { Batch, Input, Piece, Tally }
+import ./course
 import ./outcomes { Outcome }
 import ./runner { Run }
 
@@ -49,6 +50,8 @@ pub const database = saved_state.Database<State>.new()
 pub fn State.unfinished(self) -> List<BatchKey> { @batches.all_by(it => it.unfinished).keys() }
 
 pub fn State.remove_batch(edit self, key: BatchKey) {
+  claim course.leaves_others(old self, self, key)
+
   @batches.remove(key)
   @runs.remove(key)
   _ = @inputs.remove_range(:under(key))
