@@ -74,34 +74,47 @@ A batch may have 60 MiB and 1,000,000 entries. A team can't upload while it has 
 
 ## What's checked
 
-**Proved,** for any upload:
-- Cutting an upload into parts for its turns keeps each line once, in order, under its own number.
+**Proved** of running a batch, for any upload:
+- Cutting it into parts for its turns keeps each line once, in order, under its own number.
 - Each line gets one outcome, in order. It's skipped exactly if the mode is stop-on-error and an
   earlier entry failed. Otherwise it's attempted, on the state that the lines before it left.
-- A batch that's run in pieces gets those same outcomes and that same state, wherever it's cut.
 - A batch that stops leaves the state that the entries before its failure made.
 - An attempted line gets a parse error exactly if the parser refuses it. Neither such a line nor a
   refused call changes the state.
 - A line that parses is `ok` exactly if the table of calls allows its call in that state. The call
   has then made its change, and no other.
-- A new batch's saved rows are right for its upload, and they still are after a turn, whatever was saved
-  while that turn ran. A turn doesn't disturb another batch's rows.
-- The result file that's written from those rows has one line of four columns for each entry, in
-  order, with its number and its own status. It never ends early.
 - Running machines never have more memory than the host, and no disk is attached to a missing machine.
-- No route or worker changes a batch's mode, name or upload. Its stages only go forward, and once it
-  has finished, its counts and its files never change.
-- Looking up a batch for its summary, its files or its events finds it exactly if the caller's team
-  has it. Another team's batches make no difference to the answer, or to the refusal.
+- A batch that's saved under a new id has the upload's own lines. Each turn then saves the outcomes
+  and the hypervisor that one unbroken run would give, even if another turn has overtaken it. No
+  upload, turn or deletion makes another batch's rows wrong.
+- The result file's text, made from those rows, has one line of four columns for each entry, in
+  order, with its number and its own status. It ends after the last entry, and no sooner.
+
+Each of those steps is proved by itself. The few lines that pass one step's answer to the next,
+through the request, the store and the files, are only tested.
+
+**Proved** of the stored data, taking the store's library on trust:
+- No route or worker changes a batch's mode, name or upload. Its stages only go forward. Once it has
+  finished, its counts and the files that it points to stay the same until it's deleted.
+- The lookup behind a batch's summary, files and events finds it exactly if the caller's team has it.
+  Another team's batches make no difference to that answer, or to the refusal.
 - Stored batches and outcomes are opened only with a team's rights, which an operator gets for their
   own team alone. The workers and the store's rules can open any team's.
 
-**Checked on every save:** a finished batch has exactly one outcome for each entry that was counted,
-outcomes never change and agree with their batch's mode and counts, a batch's lines and
-hypervisor change only in its own turns, a deleted batch leaves no rows, only a batch's team adds or deletes it, and only an admin changes teams.
+**Checked on every save,** which is refused if it breaks one of these:
+- Outcomes never change, and agree with their batch's mode and its counts of ok, failed and skipped.
+- A batch's lines wait unchanged until each has an outcome, and its hypervisor changes only then.
+- A finished batch has exactly one outcome for each entry, and a deleted one leaves no rows.
+- Only a batch's team adds or deletes it, only a worker edits it, and only an admin changes teams.
 
-**Only tested:** which lines parse and as what call, which reason a refusal gives, storing
-the two files, going on after a crash or a full disk, fair turns, each route keeping teams apart
-and giving no sign of another team's batch,
-quotas, events, comparisons and the pages' HTML. No test runs the pages' script, but the
-elements, routes and fields that it names are tested against the server.
+**Only tested:**
+- Which lines parse and as what call, which code and message a refused call gets, and the state
+  file's JSON.
+- That an accepted batch gets run, even after a crash or a full disk, and that turns are fair, with
+  up to 12 busy teams on the four workers.
+- That each route keeps teams apart, and gives no sign of another team's batch. The access test
+  reports that it can't judge `/results` and `/events`. The test after it, in src/main.tests, does.
+- Quotas, paging, events, comparisons and the pages' HTML.
+
+**Not tested:** no test runs the pages' script or draws a page. The elements, routes and fields that
+the script names are tested against the server, but its own logic isn't.
