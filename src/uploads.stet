@@ -87,7 +87,6 @@ proof fn cut_part(upload: [u8], start: Int, end: Int) {
   claim lines_of(upload[start..end]).size == upload[start..end - 1].count(byte => byte == '\n') + 1
 
   cut_lines(upload[..end], start)
-  count_lines(upload[start..end])
 }
 
 pub proof fn cut_lines(text: [u8], at: Int) {
@@ -99,10 +98,4 @@ pub proof fn cut_lines(text: [u8], at: Int) {
     end = if text[text.size - 1] == '\n' { text.size - 1 } else { text.size }
     parts_join(text[..at - 1], '\n', text[at..end])
   }
-}
-
-proof fn count_lines(text: [u8]) {
-  require text.size > 0
-
-  claim lines_of(text).size == text[..text.size - 1].count(byte => byte == '\n') + 1
 }
