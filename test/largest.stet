@@ -1,66 +1,12 @@
 // Runs the largest batch through the built server, and kills the server partway. Another team's
 // small batch has to finish first, and the large one's results have to be exactly right.
 import exec
-import json { Json }
-import settings
-import tasks
-import web
-
-data Summary is Json { id: Text, stage: Text, done: Int }
+import json
+import ./support/service { operator, start }
 
 const entries = 1_000_000
 const upload_bytes = 60 << 20
 const disks = 4096  // With the host full of disks, the batch takes some seconds.
-
-// Starts the server, and waits until it says that it's ready.
-fn start() -> exec.Child {
-  program = settings.program("PROGRAM") else panic("PROGRAM isn't set")
-  options = exec.Start {
-    output: :pipe,
-    error: :inherit,
-    env: [
-      exec.Variable { name: "ADMIN_NAME", value: "root" },
-      exec.Variable { name: "ADMIN_PASSWORD", value: "root password" },
-    ],
-    overrides: exec.any_environment(),
-  }
-
-  :started(server) = exec.start(program, options) else panic("the server didn't start")
-  if Exec.stream(server, :output)?.next() is none { panic("the server didn't start") }
-  server
-}
-
-type Operator { api: web.Client, cookie: Text }
-
-fn enter(path: Url, name: Str) -> Operator {
-  api = web.Client { site: web.site(settings.url("URL") else panic("URL isn't set")) }
-  login = json.object().put("name", name).put("password", "{name} password").finish()
-  cookie = api.post(path, :json(login)).header("set-cookie") else panic("there's no session")
-  Operator { api, cookie: cookie.cut(';').0 }
-}
-
-fn Operator.call(self, method: Str, path: Url, body: web.Body = :empty) -> List<u8> {
-  @api.request(path, web.Request {
-    method,
-    body,
-    headers: [("cookie", @cookie)],
-    credential_headers: web.allow_credential_headers(),
-    max_body: 128 << 20,
-    timeout: 60s,
-  }).body
-}
-
-fn Operator.upload(self, contents: Str) -> Text {
-  json.decode<Summary>(@call("POST", "/batches?mode=continue", :bytes("text/plain", contents))).id
-}
-
-fn Operator.wait_for(self, id: Str, test: fn(Summary) -> Bool) {
-  deadline = Clock.monotonic() + 5m
-  while not test(json.decode<Summary>(@call("GET", "/batches/{id}"))) {
-    if Clock.monotonic() > deadline { panic("the batch is stuck") }
-    _ = tasks.sleep(2ms)
-  }
-}
 
 // Returns the upload and its results. If an entry were lost or repeated, a later one would differ.
 fn largest_batch() -> (Text, Text) {
@@ -91,9 +37,7 @@ fn largest_batch() -> (Text, Text) {
 
 fn main() {
   var server = start()
-  (root, ann, bo) = (enter("/login", "root"), enter("/join", "ann"), enter("/join", "bo"))
-  _ = root.call("PUT", "/operators/ann", :json(`{"team":"red"}`))
-  _ = root.call("PUT", "/operators/bo", :json(`{"team":"blue"}`))
+  (ann, bo) = (operator("ann", "red"), operator("bo", "blue"))
 
   (upload, results) = largest_batch()
   large = ann.upload(upload)
