@@ -50,9 +50,13 @@ pub fn Operator.upload(self, contents: Str) -> Text {
   json.decode<Summary>(@call("POST", "/batches?mode=continue", :bytes("text/plain", contents))).id
 }
 
+pub fn Operator.summary(self, id: Str) -> Summary {
+  json.decode<Summary>(@call("GET", "/batches/{id}"))
+}
+
 pub fn Operator.wait_for(self, id: Str, test: fn(Summary) -> Bool) {
   deadline = Clock.monotonic() + 5m
-  while not test(json.decode<Summary>(@call("GET", "/batches/{id}"))) {
+  while not test(@summary(id)) {
     if Clock.monotonic() > deadline { panic("the batch is stuck") }
     _ = tasks.sleep(2ms)
   }
