@@ -12,12 +12,17 @@ import server/saved_state
 import ./access
 import ./accounts
 import ./batches
+import ./calls
 import ./compare
+import ./hypervisor
 import ./intake
+import ./inventory
 import ./pages
 import ./progress
 import ./scheduler
 import ./state { admin_role, database }
+import ./turns
+import ./uploads
 
 // A team's rows can only be opened for someone who is in that team, for a worker, or to check
 // the store's rules.
@@ -26,6 +31,13 @@ claim never uses private_rows.read_as except [
   access.worker_for,
   state.State.rules,
 ]
+
+// An upload decides how long these take, so they have to give way to other teams' turns and
+// requests while they run.
+claim before uploads.lay_out(_, _) inside http.Request.compute { true }
+claim before calls.parse(_) inside turns.giving_way { true }
+claim before hypervisor.Hypervisor.apply(_, _) inside turns.giving_way { true }
+claim before inventory.state_file(_) inside turns.giving_way { true }
 
 fn add_routes(edit router: http.Router<Text>) {
   accounts.add_routes(edit router)

@@ -1,5 +1,6 @@
 // A turn does the next small part of a batch's work, and saves it in one change. So after a crash
 // or a failure, the batch goes on from its last saved turn, and no entry is applied twice.
+import cores
 import error
 import tasks
 import server/attachments { File }
@@ -35,6 +36,11 @@ pub fn take_turn(key: BatchKey) -> Bool {
   }
 
   true
+}
+
+// The workers share one core, with each other and with requests. This lets those run during `work`.
+fn giving_way<R: Copy + Owned>(work: pure fn() -> R) -> R {
+  cores.compute(work) else fail error.unavailable("the server is stopping")
 }
 
 // Saves nothing, and returns false, if the batch was deleted or changed since this turn began.
