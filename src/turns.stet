@@ -53,9 +53,8 @@ fn Turn.save(self, edit state: State, take next: Batch) -> Bool {
 
 // A batch has no saved Run until some of its entries have been run.
 fn Turn.load_run(self, saved: State) -> Run {
-  proved require @is_running_in(saved)
   claim every upload: Upload {
-    if is_on_course(saved, @key, upload) {
+    if @is_running_in(saved) and is_on_course(saved, @key, upload) {
       expected.is_run(result, upload.mode, upload.lines, course.done(@batch))
     }
   }
@@ -66,14 +65,15 @@ fn Turn.load_run(self, saved: State) -> Run {
 fn Turn.run_entries(self, saved: State) {
   proved require @is_running_in(saved)
 
-  (piece, run) = @run_next_part(saved)
+  (piece, run) = giving_way(() => @run_next_part(saved))
   database.change(rules.no_caller(), (state, _) => @save_piece(edit state, piece, run))
 }
 
 fn Turn.run_next_part(self, saved: State) -> (Piece, Run) {
-  proved require @is_running_in(saved)
   claim every upload: Upload {
-    if is_on_course(saved, @key, upload) { @is_next(upload, result.0, result.1) }
+    if @is_running_in(saved) and is_on_course(saved, @key, upload) {
+      @is_next(upload, result.0, result.1)
+    }
   }
 
   input = saved.inputs.get(@place()) else panic("an entry that hasn't been run has its input")
@@ -112,7 +112,8 @@ fn Turn.save_piece(self, edit state: State, piece: Piece, run: Run) {
 fn Turn.write_state_file(self, saved: State) {
   proved require @is_running_in(saved)
 
-  contents = inventory.state_file(@load_run(saved).hypervisor)
+  run = @load_run(saved)
+  contents = giving_way(() => inventory.state_file(run.hypervisor))
   attachments.create_many(
     rules.no_caller(),
     @viewer.team(),
