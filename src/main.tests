@@ -61,6 +61,14 @@ test "an upload needs a team and a mode" with scenarios {
   })
 }
 
+test "someone in no team is refused before their upload is read" with scenarios {
+  with_server(() => {
+    (cy, start) = (sign_up("cy").with_slow_body(50s), Clock.monotonic())
+    expect try_upload(cy, "continue", "a".repeat(1 << 20)).text_at("error") == "no_team"
+    expect Clock.monotonic() - start < 5s
+  })
+}
+
 test "an upload that's repeated with its idempotency key is saved once" with scenarios {
   with_server(() => {
     ann = operator("ann", "red").with_header("idempotency-key", "k")
