@@ -8,3 +8,5 @@ limits src/main.stet
   may edit ($DATA or data) including $MORE_DATA
   only src/turns may use src/access.worker_for
   only src/scheduler may use src/turns.stet
+  // Anyone may sign up, so a route takes an `access.Operator` and not just someone who's signed in.
+  only src/access, src/accounts may use http.SignedIn.admit
