@@ -2,22 +2,36 @@
 import error
 import server/http
 import server/private_rows { Private, Reader }
+import server/verbs
 import ./batch { Batch }
 import ./course
 import ./outcomes { Outcome }
-import ./state { BatchKey, State }
+import ./state { BatchKey, State, database }
+
+// Someone who was in a team when their request arrived. Anyone else is refused before their body is
+// read, so that they can't make the server hold one.
+pub check Operator { pub readonly account: http.SignedIn<Text> }
+
+pub Operator is verbs.Caller<Text> {
+  checks = ["in a team"]
+  fn admit(take by: http.SignedIn<Text>, _: (), edit _tx: verbs.NoDatabase) -> Operator {
+    caller = Operator { account: by }
+    _ = viewer_for(database.state(), caller)
+    caller
+  }
+}
 
 // The right to read one team's rows.
 pub check Viewer { reader: Reader }
 
 // This looks up the team each time, so someone who is taken out of it loses access at once.
-pub fn viewer_for(state: State, caller: http.SignedIn<Text>) -> Viewer {
-  claim succeeds == (state.teams.row(caller.id) is not none)
+pub fn viewer_for(state: State, caller: Operator) -> Viewer {
+  claim succeeds == (state.teams.row(caller.account.id) is not none)
   claim if succeeds {
-    state.teams.row(caller.id) is some(team) and result.reader.owner == team
+    state.teams.row(caller.account.id) is some(team) and result.reader.owner == team
   }
 
-  team = state.teams.get(caller.id)
+  team = state.teams.get(caller.account.id)
     else fail error.forbidden("an admin has to put you in a team first", code: "no_team")
   Viewer { reader: private_rows.read_as(team) }
 }
@@ -40,8 +54,9 @@ pub fn batch(state: State, viewer: Viewer, id: Str) -> Batch {
 }
 
 // The batch behind its summary, its three files and its events.
-pub fn own_batch(state: State, caller: http.SignedIn<Text>, id: Str) -> Batch {
-  claim if state.teams.row(caller.id) is some(team) and state.batches.row((team, id)) is some(row) {
+pub fn own_batch(state: State, caller: Operator, id: Str) -> Batch {
+  claim if state.teams.row(caller.account.id) is some(team)
+      and state.batches.row((team, id)) is some(row) {
     succeeds and some(result) == course.contents(some(row))
   } else {
     fails
@@ -76,7 +91,7 @@ pub fn outcomes(state: State, viewer: Viewer, id: Str, after: Size, limit: Size)
 
 type Answer = found(Batch) | refused(error.Error)
 
-fn answer(state: State, caller: http.SignedIn<Text>, id: Str) -> Answer {
+fn answer(state: State, caller: Operator, id: Str) -> Answer {
   :found(own_batch(state, caller, id) catch failure { return :refused(failure) })
 }
 
@@ -84,14 +99,14 @@ fn answer(state: State, caller: http.SignedIn<Text>, id: Str) -> Answer {
 // to how they're refused.
 pub fn hides_other_teams(
   edit state: State,
-  caller: http.SignedIn<Text>,
+  caller: Operator,
   id: Str,
   other: BatchKey,
   row: Private<Batch>?,
 ) -> ProofOnly<Bool> fails nothing {
   claim result
 
-  if state.teams.get(caller.id) == some(other.0) { return proof_only(true) }
+  if state.teams.get(caller.account.id) == some(other.0) { return proof_only(true) }
   before = answer(state, caller, id)
   if row is some(stored) { state.batches.put(other, stored) } else { state.batches.remove(other) }
   after = answer(state, caller, id)

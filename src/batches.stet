@@ -1,9 +1,9 @@
 // The routes that list, download and delete a team's batches.
 import json { Json }
 import server/attachments
-import server/http { Created, Reply, Request, Response, SignedIn }
+import server/http { Created, Reply, Request, Response }
 import server/verbs { Verbs }
-import ./access { Viewer }
+import ./access { Operator, Viewer }
 import ./batch { Batch, BatchName, Summary }
 import ./state { database, State }
 
@@ -23,7 +23,7 @@ pub data BatchList { batches: List<Summary>, next: Text? }
 pub BatchList is Json { writes_null = true }
 
 // The newest batch comes first.
-pub fn list(caller: SignedIn<Text>, request: Request, wanted: Wanted) -> BatchList {
+pub fn list(caller: Operator, request: Request, wanted: Wanted) -> BatchList {
   database.read(request, state => {
     viewer = access.viewer_for(state, caller)
     rows = state.batches.all().under(viewer.team()).reversed()
@@ -33,16 +33,16 @@ pub fn list(caller: SignedIn<Text>, request: Request, wanted: Wanted) -> BatchLi
   })
 }
 
-fn find(caller: SignedIn<Text>, request: Request, id: Str) -> Batch {
+fn find(caller: Operator, request: Request, id: Str) -> Batch {
   database.read(request, state => access.own_batch(state, caller, id))
 }
 
-fn show(caller: SignedIn<Text>, request: Request, id: Str) -> Summary {
+fn show(caller: Operator, request: Request, id: Str) -> Summary {
   find(caller, request, id).summary(id)
 }
 
-fn delete(caller: SignedIn<Text>, request: Request, id: Str) -> Response {
-  database.write(request, caller, (state, _) => {
+fn delete(caller: Operator, request: Request, id: Str) -> Response {
+  database.write(request, caller.account, (state, _) => {
     viewer = access.viewer_for(state, caller)
     _ = access.batch(state, viewer, id)  // This fails unless the team has such a batch.
     state.remove_batch(viewer.key(id))
@@ -50,12 +50,12 @@ fn delete(caller: SignedIn<Text>, request: Request, id: Str) -> Response {
   })
 }
 
-fn send_upload(caller: SignedIn<Text>, edit out: http.Stream, request: Request, id: Str) {
+fn send_upload(caller: Operator, edit out: http.Stream, request: Request, id: Str) {
   file = find(caller, request, id).upload
   attachments.send(request, database.upload_folder(), file, "text/plain", "{id}.txt", edit out)
 }
 
-fn send_results(caller: SignedIn<Text>, edit out: http.Stream, request: Request, id: Str) {
+fn send_results(caller: Operator, edit out: http.Stream, request: Request, id: Str) {
   file = find(caller, request, id).reports().results
   attachments.send(
     request,
@@ -67,7 +67,7 @@ fn send_results(caller: SignedIn<Text>, edit out: http.Stream, request: Request,
   )
 }
 
-fn send_state(caller: SignedIn<Text>, edit out: http.Stream, request: Request, id: Str) {
+fn send_state(caller: Operator, edit out: http.Stream, request: Request, id: Str) {
   file = find(caller, request, id).reports().state
   attachments.send(
     request,

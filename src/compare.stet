@@ -1,8 +1,8 @@
 // Compares two finished batches, entry by entry and by the state that they left.
 import json { Json }
-import server/http { Request, SignedIn }
+import server/http { Request }
 import server/verbs { Verbs }
-import ./access { Viewer }
+import ./access { Operator, Viewer }
 import ./batch { Summary, max_entries }
 import ./outcomes { Entry, Outcome }
 import ./progress { Wanted }
@@ -28,7 +28,7 @@ pub data Comparison {
 pub Comparison is Json { writes_null = true }
 
 pub fn compare(
-  caller: SignedIn<Text>,
+  caller: Operator,
   request: Request,
   id: Str,
   other: Str,

@@ -1,11 +1,11 @@
 // The route that accepts a batch. One change saves its row, its file and the lines for its turns.
 import error
 import server/attachments { File }
-import server/http { Created, Reply, Request, Response, SignedIn }
+import server/http { Created, Reply, Request, Response }
 import server/private_rows { Private }
 import server/rules
 import server/verbs { Verbs }
-import ./access { Viewer }
+import ./access { Operator, Viewer }
 import ./batch { Batch, BatchName, EntryCount, Input, Tally, max_entries }
 import ./course { Upload }
 import ./runner { Mode }
@@ -34,7 +34,7 @@ pub fn add_routes(edit router: http.Router<Text>) {
 
 data NewBatch is http.Query { mode: Mode, name: BatchName = "" }
 
-fn upload(caller: SignedIn<Text>, request: Request, new: NewBatch, body: http.Body) -> Response {
+fn upload(caller: Operator, request: Request, new: NewBatch, body: http.Body) -> Response {
   team = database.read(request, state => copy access.viewer_for(state, caller).team())
   layout = request.compute(() => uploads.lay_out(body.bytes, turn_bytes))
   entries = EntryCount.of(layout.entries) else fail error.new(
@@ -44,9 +44,10 @@ fn upload(caller: SignedIn<Text>, request: Request, new: NewBatch, body: http.Bo
   )
 
   // `create_many` doesn't look at this header, so the batch keeps it.
-  repeat_key = request.header("idempotency-key").map(key => rules.hash_key("{caller.id} {key}"))
+  repeat_key =
+    request.header("idempotency-key").map(key => rules.hash_key("{caller.account.id} {key}"))
   attachments.create_many(
-    rules.caller(caller),
+    rules.caller(caller.account),
     team,
     database.upload_folder(),
     [body.bytes],

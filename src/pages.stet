@@ -3,9 +3,10 @@
 import error
 import markup
 import time
-import server/http { Anyone, IfSignedIn, Request, Response, SignedIn }
+import server/http { Anyone, IfSignedIn, Request, Response }
 import server/page
 import server/verbs { Verbs }
+import ./access { Operator }
 import ./batch { EntryCount, Summary }
 import ./batches
 import ./compare
@@ -86,7 +87,7 @@ fn batch_table(batches: [Summary]) -> Html {
     """
 }
 
-fn list_page(caller: SignedIn<Text>, request: Request, wanted: batches.Wanted) -> Response {
+fn list_page(caller: Operator, request: Request, wanted: batches.Wanted) -> Response {
   list = batches.list(caller, request, wanted)
   var options = List<Html>()
   for batch in list.batches {
@@ -129,12 +130,7 @@ fn status_cells(entry: Entry?) -> Html {
   "<td>{shown.code}</td><td class='{color}'>{shown.status.name}</td><td>{shown.message}</td>"
 }
 
-fn batch_page(
-  caller: SignedIn<Text>,
-  request: Request,
-  id: Str,
-  wanted: progress.Wanted,
-) -> Response {
+fn batch_page(caller: Operator, request: Request, id: Str, wanted: progress.Wanted) -> Response {
   progress.EntryList { batch, entries } = progress.list_entries(caller, request, id, wanted)
   var rows = List<Html>(), links = List<Html>()
   links.push("<a href='/batches/{id}/upload'>Batch file</a>")
@@ -167,7 +163,7 @@ fn batch_page(
 
 data Pair is http.Query { left: Text, right: Text, after: EntryCount = 0 }
 
-fn compare_page(caller: SignedIn<Text>, request: Request, pair: Pair) -> Response {
+fn compare_page(caller: Operator, request: Request, pair: Pair) -> Response {
   found =
     compare.compare(caller, request, pair.left, pair.right, progress.Wanted { after: pair.after })
   var rows = List<Html>()

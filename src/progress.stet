@@ -1,9 +1,9 @@
 // The routes that show a batch's entries as they're run, and tell an open page when there are more.
 import json { Json }
-import server/http { Request, SignedIn }
+import server/http { Request }
 import server/updates
 import server/verbs { Verbs }
-import ./access
+import ./access { Operator }
 import ./batch { EntryCount, Summary }
 import ./outcomes { Entry }
 import ./state { database }
@@ -17,12 +17,7 @@ pub type PageSize = Int where 1 <= it <= 1000
 pub data Wanted is http.Query { after: EntryCount = 0, limit: PageSize = 100 }
 pub data EntryList is Json { batch: Summary, entries: List<Entry> }
 
-pub fn list_entries(
-  caller: SignedIn<Text>,
-  request: Request,
-  id: Str,
-  wanted: Wanted,
-) -> EntryList {
+pub fn list_entries(caller: Operator, request: Request, id: Str, wanted: Wanted) -> EntryList {
   database.read(request, state => {
     viewer = access.viewer_for(state, caller)
     batch = access.batch(state, viewer, id).summary(id)
@@ -37,8 +32,8 @@ pub fn list_entries(
 
 // Sends a `changed` event at once, and again as the batch moves on. The client then reads the
 // entries that it wants, so a page isn't sent a million that it has no room to show.
-fn watch(caller: SignedIn<Text>, edit out: http.Stream, request: Request, id: Str) {
-  updates.notify_on_change(request, caller.id, edit out, () => {
+fn watch(caller: Operator, edit out: http.Stream, request: Request, id: Str) {
+  updates.notify_on_change(request, caller.account.id, edit out, () => {
     batch = access.own_batch(database.state(), caller, id)
     (batch.tally.done(), batch.is_finished())
   })
