@@ -80,6 +80,14 @@ test "an upload that's repeated with its idempotency key is saved once" with sce
   })
 }
 
+test "an empty idempotency key doesn't make a second upload a repeat of the first" with scenarios {
+  with_server(() => {
+    // HTTP trims the space. With "", the test's client would leave the header out.
+    ann = operator("ann", "red").with_header("idempotency-key", " ")
+    for _ in 0..2 { expect try_upload(ann, "continue", "a").status() == 400 }
+  })
+}
+
 test "someone who has left a team isn't shown its batch by repeating their upload" with scenarios {
   with_server(() => {
     ann = operator("ann", "red").with_header("idempotency-key", "k")
