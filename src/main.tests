@@ -88,6 +88,37 @@ test "an empty idempotency key doesn't make a second upload a repeat of the firs
   })
 }
 
+table KeyPart | text: Str {
+  letter      | "k"
+  space       | " "
+  comma       | ","
+  quote       | "\""
+  accent      | "é"
+  long        | "k".repeat(300)
+}
+
+type KeyParts = List<KeyPart> where it.size <= 3
+type KeyHeaders = List<KeyParts> where it.size <= 2
+
+// An upload keeps its own key, and the library keeps those of the other writes.
+test "an upload takes the same idempotency keys as any other write" (headers: KeyHeaders)
+    with scenarios {
+  with_server(() => {
+    var ann = operator("ann", "red")
+    path = upload(ann, "continue", "a")
+    for parts in headers {
+      ann.headers.push(("idempotency-key", parts.map(part => part.text).join("")))
+    }
+
+    (uploaded, deleted) = (try_upload(ann, "continue", "a"), ann.delete(path))
+    if deleted.status() == 204 {
+      expect uploaded.status() == 201
+    } else {
+      expect uploaded.status() == deleted.status() and uploaded.body == deleted.body
+    }
+  })
+}
+
 test "someone who has left a team isn't shown its batch by repeating their upload" with scenarios {
   with_server(() => {
     ann = operator("ann", "red").with_header("idempotency-key", "k")
