@@ -3,6 +3,7 @@ import error
 import server/attachments { File }
 import server/http { Created, Reply, Request, Response }
 import server/private_rows { Private }
+import server/repeats
 import server/rules
 import server/verbs { Verbs }
 import ./access { Operator, Viewer }
@@ -43,9 +44,7 @@ fn upload(caller: Operator, request: Request, new: NewBatch, body: http.Body) ->
     code: "too_many_entries",
   )
 
-  // `create_many` doesn't look at this header, so the batch keeps it.
-  repeat_key =
-    request.header("idempotency-key").map(key => rules.hash_key("{caller.account.id} {key}"))
+  repeat_key = read_repeat_key(caller, request)
   attachments.create_many(
     rules.caller(caller.account),
     team,
@@ -72,6 +71,13 @@ fn upload(caller: Operator, request: Request, new: NewBatch, body: http.Body) ->
       Created(batch.summary(id)).respond()
     },
   )
+}
+
+// `create_many` doesn't look at this header, so the batch keeps it.
+fn read_repeat_key(caller: Operator, request: Request) -> Text? {
+  key = try request.header("idempotency-key")
+  repeats.require_key(request)  // This refuses an empty one, as the other writes do.
+  rules.hash_key("{caller.account.id} {key}")
 }
 
 // Saves a new batch, with the lines for each of its turns.
