@@ -111,6 +111,18 @@ test "the pages follow a batch, and then show its results" {
   })
 }
 
+test "a comparison that just fills its page doesn't offer more differences" {
+  with_server(() => {
+    ann = operator("ann", "red")
+    ids = ["", "\n".repeat(100)].map(contents => {
+      finished(ann, upload(ann, "continue", contents)).text_at("id")
+    })
+
+    page = ann.get("/ui/compare?left={ids[0]}&right={ids[1]}")
+    expect page.contains("differ at 100 entries") and not page.contains("Next differences")
+  })
+}
+
 test "the pages send a stranger to sign in, and tell a newcomer to get a team" {
   with_server(() => {
     var browser = scenarios.anonymous().with_cookies()
