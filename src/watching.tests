@@ -1,5 +1,5 @@
 // Scenes of operators following their batches.
-import server/scenarios { set_disk_fault }
+import server/scenarios { TestClient, set_disk_fault }
 import ./main
 import ./scenes { admin, finished, operator, set_team, three_turns, upload }
 
@@ -120,6 +120,42 @@ test "a comparison that just fills its page doesn't offer more differences" {
 
     page = ann.get("/ui/compare?left={ids[0]}&right={ids[1]}")
     expect page.contains("differ at 100 entries") and not page.contains("Next differences")
+  })
+}
+
+// Follows the links that have this label, and returns how often `row` is on each page.
+fn rows_by_page(client: TestClient, first: Str, label: Str, row: Str) -> List<Int> {
+  var path: Text = first, counts = List<Int>()
+  loop {
+    page = client.get(path).body
+    counts.push(page.count(row))
+    (before, after) = page.cut_text("'>{label}</a>")
+    if after is none { return counts }
+    path = before.cut_last('\'').1 else panic("a link's address is in quotes")
+  }
+}
+
+fn expect_full_pages(counts: [Int], rows: Int, page_size: Int) {
+  expect counts.sum() == rows and counts.size == rows.ceil_div(page_size)
+}
+
+test "each list's pages have all of its rows, and none of them is empty" {
+  with_server(() => {
+    ann = operator("ann", "red")
+    rows = each(1, 99, 100, 101, 200)
+    ids = ["", "\n".repeat(rows)].map(contents => {
+      finished(ann, upload(ann, "continue", contents)).text_at("id")
+    })
+
+    entries = rows_by_page(ann, "/ui/batches/{ids[1]}", "Next entries", "The line is blank")
+    expect_full_pages(entries, rows, 100)
+
+    comparison = "/ui/compare?left={ids[0]}&right={ids[1]}"
+    expect_full_pages(rows_by_page(ann, comparison, "Next differences", "No such entry"), rows, 100)
+
+    batches = max(rows.ceil_div(2), ids.size)
+    for _ in ids.size..batches { _ = upload(ann, "continue", "") }
+    expect_full_pages(rows_by_page(ann, "/ui", "Older batches", "/ui/batches/"), batches, 50)
   })
 }
 
