@@ -161,17 +161,21 @@ fn batch_page(caller: Operator, request: Request, id: Str, wanted: progress.Want
     """)
 }
 
+const differences_per_page = 100
+
 data Pair is http.Query { left: Text, right: Text, after: EntryCount = 0 }
 
 fn compare_page(caller: Operator, request: Request, pair: Pair) -> Response {
-  found =
-    compare.compare(caller, request, pair.left, pair.right, progress.Wanted { after: pair.after })
+  // One more is asked for, to learn whether there's a next page.
+  wanted = progress.Wanted { after: pair.after, limit: differences_per_page + 1 }
+  found = compare.compare(caller, request, pair.left, pair.right, wanted)
+  shown = found.differences.first_items(differences_per_page)
   var rows = List<Html>()
-  for row in found.differences {
+  for row in shown {
     rows.push("<tr><td>{row.entry}</td>{status_cells(row.left)}{status_cells(row.right)}</tr>")
   }
 
-  next: Html = if found.differences.get(progress.Wanted {}.limit - 1) is some(last) {
+  next: Html = if found.differences.size > shown.size and shown.last() is some(last) {
     "<a href='/ui/compare?left={pair.left}&right={pair.right}&after={last.entry}'>Next differences</a>"
   } else {
     ""
