@@ -110,6 +110,19 @@ test "the server takes each form as the script sends it" {
   })
 }
 
+// The script names a batch after its file, and the form has no way to choose another name.
+fn expect_uploads_as(file_name: Str) {
+  with_server(() => {
+    path = "/batches?mode=continue&name={file_name.percent_encode()}"
+    reply = operator("ann", "red").post(path, "a", :text)
+    expect reply.status() == 201 and reply.text_at("name") == file_name
+  })
+}
+
+test "a file with a long Japanese name can be uploaded" {
+  expect_uploads_as("{"日".repeat(70)}.txt")
+}
+
 test "a running batch sends the event and the fields that the script reads" {
   with_server(() => {
     ann = operator("ann", "red")
