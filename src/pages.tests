@@ -123,6 +123,14 @@ test "a file with a long Japanese name can be uploaded" {
   expect_uploads_as("{"日".repeat(70)}.txt")
 }
 
+// Linux, macOS and Windows each allow a file's name 255 characters at most.
+test "a file can be uploaded whatever it's called" (pattern: List<Char>) {
+  chars = pattern + ['日']
+  var name = ""
+  for at in 0..255 { name.push_char(chars[at % chars.size]) }
+  expect_uploads_as(name)
+}
+
 test "a running batch sends the event and the fields that the script reads" {
   with_server(() => {
     ann = operator("ann", "red")
