@@ -8,7 +8,9 @@ import ./runner { Mode }
 pub const max_entries = 1_000_000
 
 pub type EntryCount = Int where 0 <= it <= max_entries
-pub type BatchName = Text where it.size <= 200, "can be at most 200 bytes"
+
+// The page names a batch after its file, so this has room for any file's name.
+pub type BatchName = Text where it.char_count() <= 255, "can be at most 255 characters"
 
 pub data Reports { results: File, state: File }
 

@@ -52,12 +52,13 @@ test "a team shares its batches, which outlast a crash" with scenarios {
   })
 }
 
-test "an upload needs a team and a mode" with scenarios {
+test "an upload needs a team, a mode and a name that fits" with scenarios {
   with_server(() => {
     expect try_upload(sign_up("cy"), "continue", "").text_at("error") == "no_team"
     ann = operator("ann", "red")
     expect try_upload(ann, "sometimes", "").status() == 400
     expect ann.post("/batches", "", :text).status() == 400
+    expect ann.post("/batches?mode=continue&name={"a".repeat(256)}", "", :text).status() == 400
   })
 }
 
