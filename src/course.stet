@@ -85,13 +85,20 @@ pub spec fn is_kept(was: State, now: State) -> Bool {
   }
 }
 
-// The same, apart from one batch.
+// Whether every other batch has exactly the rows that it had. Staying on course isn't enough, since
+// a batch that has lost its rows still is.
 pub spec fn leaves_others(was: State, now: State, changed: BatchKey) -> Bool {
-  every key: BatchKey {
-    every upload: Upload {
-      if key != changed and is_on_course(was, key, upload) { is_on_course(now, key, upload) }
+  every key: BatchKey { key == changed or has_same_rows(was, now, key) }
+}
+
+spec fn has_same_rows(was: State, now: State, key: BatchKey) -> Bool {
+  identical(now.batches.row(key), was.batches.row(key))
+    and identical(now.runs.row(key), was.runs.row(key))
+    and every first: Int {
+      place = (key.0, key.1, first)
+      identical(now.inputs.row(place), was.inputs.row(place))
+        and identical(now.pieces.row(place), was.pieces.row(place))
     }
-  }
 }
 
 pub spec fn contents<T: Copy>(row: Private<T>?) -> T? {

@@ -50,6 +50,7 @@ pub const database = saved_state.Database<State>.new()
 pub fn State.unfinished(self) -> List<BatchKey> { @batches.all_by(it => it.unfinished).keys() }
 
 pub fn State.remove_batch(edit self, key: BatchKey) {
+  claim @batches.row(key) is none and course.is_unused(self, key)
   claim course.leaves_others(old self, self, key)
 
   @batches.remove(key)

@@ -127,6 +127,7 @@ fn Turn.write_state_file(self, saved: State) {
 fn Turn.save_state_file(self, edit state: State, file: File) {
   require @batch.stage is :running and @batch.tally.done() == @batch.entries
   claim course.is_kept(old state, state)
+  claim course.leaves_others(old state, state, @key)
 
   if @save(edit state, Batch { ..@batch, stage: :reporting(file) }) { state.runs.remove(@key) }
 }
@@ -189,6 +190,7 @@ fn Turn.next_results(self, saved: State, edit written: Size) -> List<u8>? {
 
 fn Turn.save_result_file(self, edit state: State, results: File) {
   claim course.is_kept(old state, state)
+  claim course.leaves_others(old state, state, @key)
 
   :reporting(state_file) = @batch.stage else panic("the state file is written first")
   reports = Reports { results, state: state_file }
