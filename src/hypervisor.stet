@@ -61,6 +61,7 @@ pub fn Hypervisor.apply(edit self, call: Call) {
   claim succeeds == allows(old self, call)
   claim if succeeds { has_effect(call, old self, self) }
   claim if fails { identical(self, old self) }
+  claim if fails Refusal(reason) { is_reason(reason, old self, call) }
 
   match call {
     :create_machine(machine, memory) => @create_machine(machine, memory)
@@ -195,6 +196,68 @@ pub spec fn allows(host: Hypervisor, call: Call) -> Bool {
       and (not saved.is_running or has_room(host, machine, saved.memory_mib))
     :delete_snapshot(name, snapshot) =>
       host.machines.get(name) is some(machine) and machine.snapshots.has(snapshot)
+  }
+}
+
+// Whether this is really something that stands in the call's way. There may be several.
+pub spec fn is_reason(reason: Refusal, host: Hypervisor, call: Call) -> Bool {
+  machine = if machine_needed(call) is some(name) { host.machines.get(name) } else { none }
+  disk = if disk_needed(call) is some(name) { host.disks.get(name) } else { none }
+  match reason {
+    :no_such_machine => machine_needed(call) is not none and machine is none
+    :no_such_disk => disk_needed(call) is not none and disk is none
+    :no_such_snapshot => call is :restore_snapshot(_, name) | :delete_snapshot(_, name)
+      and machine?.snapshots.has(name) == some(false)
+    :machine_exists => call is :create_machine(name, _) and host.machines.has(name)
+    :disk_exists => call is :create_disk(name, _) and host.disks.has(name)
+    :snapshot_exists =>
+      call is :take_snapshot(_, name) and machine?.snapshots.has(name) == some(true)
+    :machine_running =>
+      call is :start_machine(_) | :delete_machine(_) and machine?.condition.is_running == some(true)
+    :machine_stopped => call is :stop_machine(_) and machine?.condition.is_running == some(false)
+    :disk_not_attached =>
+      call is :detach_disk(name, _) and disk is some(found) and found.machine != some(name)
+    :disk_attached => call is :attach_disk(_, _) | :delete_disk(_)
+      and disk is some(found)
+      and found.machine is not none
+    :machine_has_disks => call is :delete_machine(name)
+      and any _, found in host.disks { found.machine == some(name) }
+    :out_of_memory => machine is some(found)
+      and memory_needed(found, call) is some(memory_mib)
+      and not has_room(host, found, memory_mib)
+    :too_many_machines => call is :create_machine(_, _) and host.machines.size >= 1024
+    :too_many_disks => call is :create_disk(_, _) and host.disks.size >= 4096
+    :too_many_snapshots =>
+      call is :take_snapshot(_, _) and machine is some(found) and found.snapshots.size >= 16
+  }
+}
+
+// The machine that has to exist already, if the call has one.
+spec fn machine_needed(call: Call) -> Text? {
+  match call {
+    :create_machine(_, _) | :create_disk(_, _) | :delete_disk(_) => none
+    :delete_machine(name) | :start_machine(name) | :stop_machine(name) => name
+    :set_memory(name, _) | :attach_disk(name, _) | :detach_disk(name, _) => name
+    :take_snapshot(name, _) | :restore_snapshot(name, _) | :delete_snapshot(name, _) => name
+  }
+}
+
+spec fn disk_needed(call: Call) -> Text? {
+  if call is :delete_disk(name) | :attach_disk(_, name) | :detach_disk(_, name) {
+    name
+  } else {
+    none
+  }
+}
+
+// The memory that the call would have the machine run with, if it sets that.
+spec fn memory_needed(machine: Machine, call: Call) -> Int? {
+  match call {
+    :start_machine(_) => machine.condition.memory_mib
+    :set_memory(_, memory_mib) if machine.condition.is_running => memory_mib
+    :restore_snapshot(_, name) if machine.snapshots.get(name) is some(saved) and saved.is_running =>
+      saved.memory_mib
+    else => none
   }
 }
 

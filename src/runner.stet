@@ -4,7 +4,7 @@ import server/http
 import server/store
 import ./calls
 import ./expected { Lines }
-import ./hypervisor { Hypervisor, allows, has_effect }
+import ./hypervisor { Hypervisor, allows, has_effect, is_reason }
 import ./outcomes { Outcome }
 
 pub type Mode = stop_on_error | continue_on_error
@@ -38,6 +38,10 @@ fn attempt(edit hypervisor: Hypervisor, line: [u8]) -> Outcome {
   claim if calls.parse(line) returns call {
     (result is :ok) == allows(old hypervisor, call)
       and (result is not :ok or has_effect(call, old hypervisor, hypervisor))
+  }
+
+  claim if calls.parse(line) returns call {
+    if result is :refused(reason) { is_reason(reason, old hypervisor, call) }
   }
 
   call = calls.parse(line) catch error { return :parse_error(error) }
