@@ -10,6 +10,16 @@
   upload. A blank line is a parse error, and there are no comments.
 - **Who is in a team?** Here anyone may sign up, and can do nothing until an admin puts them in one
   team. If people made their own teams, they could get more turns and more storage by making several.
+- **How much may all the teams hold together?** Each has a quota, but nothing limits their total, and
+  outcomes stay in memory. If that fills, uploads are refused and every team's accepted batches stop,
+  until some are deleted or the server gets more. README.md has the sizes. The alternatives are to
+  expire old batches, or to keep outcomes on disk.
+- **Should turns be equal in size or in time?** Here a turn is 64 KiB of an upload, and ends by saving
+  the whole hypervisor, which can be 1.5 MB. Beside a batch that keeps the host that full, another
+  team's runs about ten times slower, so 200,000 entries take 1 s. Four or more teams with slow calls
+  fill the workers, and it then takes some seconds. The alternative is to give costly batches fewer turns.
+- **Should a wrapped upload be unwrapped, or refused?** Here the body is the batch file, whatever its
+  headers say. So a gzipped body is run as it is, and so are the extra lines of a form from `curl -F`.
 
 ## What must always hold
 1. My result file has exactly one line for each entry that I uploaded, in my order, even if the
@@ -30,12 +40,15 @@
   missing machine comes before a missing disk or snapshot.
 - An upload that's too large, in bytes or in entries, gets 413, and none of it is run.
 - Quotas are checked at an upload, without counting that upload. So a team can go over by one
-  upload, and by the results of its unfinished batches, which are always saved.
-- An idempotency key belongs to its operator, and lasts as long as its batch. A repeat shows the batch
-  as it is now, and a different upload under the same key gets 409.
+  upload, and by the results of its unfinished batches, which are always saved. Those can be
+  several GiB.
+- An idempotency key belongs to its operator in their present team, and lasts as long as its batch. A
+  repeat shows the batch as it is now, and a different upload under the same key gets 409. An empty
+  key gets 400.
 - A team's own batches run side by side, and may finish in any order.
 - A batch that can't save, as on a full disk, stays unfinished and is tried again until it's deleted.
 - Comparing matches entries by their numbers. Two differ if their statuses or messages do, or if
-  only one batch has that entry.
+  only one batch has that entry. The page's form offers only the 50 batches that are listed with it.
 - Batches stay with the team when an operator leaves it, and are kept until someone deletes them.
+- Someone in no team gets 403 from a team's routes, whatever else is wrong with their request.
 - An admin sees no batches unless they put themselves in a team.

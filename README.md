@@ -13,6 +13,10 @@ Batches run in short turns that are shared between teams, and go on after a rest
 It listens on `HOST` (127.0.0.1) and `PORT` (8080), and keeps its data in the folder `DATA` (data).
 To serve other machines, put it behind HTTPS and list its names in `HOSTS`.
 
+Lines that wait to be run are kept in memory, and so are about 2 bytes for each entry that has been
+run, until its batch is deleted. Within its quotas, one team can hold about 300 MB of the first and
+250 MB of the second. Keep the total under half of the machine's memory, or of `STET_MEMORY`.
+
 An operator signs up, and the admin puts them in a team:
 
     curl -c ann.jar 127.0.0.1:8080/join --json '{"name": "ann", "password": "a long password"}'
@@ -69,8 +73,8 @@ memory for its running machines, and holds 1,024 machines, 4,096 disks and 16 sn
 | `GET /batches/:id/compare/:other?after=&limit=` | How two finished batches' results and final states differ |
 | `DELETE /batches/:id` | Stops the batch, and deletes it with its files |
 
-A batch may have 60 MiB and 1,000,000 entries. A team can't upload while it has 1,000 batches,
-1 GiB of files, 100 unfinished batches or 256 MiB of unfinished ones.
+A batch may have 60 MiB, 1,000,000 entries and a name of 255 characters. A team can't upload while
+it has 1,000 batches, 1 GiB of files, 100 unfinished batches or 256 MiB of unfinished ones.
 
 ## What's checked
 
@@ -82,11 +86,11 @@ A batch may have 60 MiB and 1,000,000 entries. A team can't upload while it has 
 - An attempted line gets a parse error exactly if the parser refuses it. Neither such a line nor a
   refused call changes the state.
 - A line that parses is `ok` exactly if the table of calls allows its call in that state. The call
-  has then made its change, and no other.
+  has then made its change, and no other. A call that's refused gets a reason that's true of it.
 - Running machines never have more memory than the host, and no disk is attached to a missing machine.
 - A batch that's saved under a new id has the upload's own lines. Each turn then saves the outcomes
   and the hypervisor that one unbroken run would give, even if another turn has overtaken it. No
-  upload, turn or deletion makes another batch's rows wrong.
+  upload, turn or deletion changes another batch's rows, and a deletion removes all of its own.
 - The result file's text, made from those rows, has one line of four columns for each entry, in
   order, with its number and its own status. It ends after the last entry, and no sooner.
 
@@ -108,10 +112,13 @@ through the request, the store and the files, are only tested.
 - Only a batch's team adds or deletes it, only a worker edits it, and only an admin changes teams.
 
 **Only tested:**
-- Which lines parse and as what call, which code and message a refused call gets, and the state
-  file's JSON.
+- Which lines parse and as what call, which reason is given when several are true, each reason's
+  code and message, and the state file's JSON.
 - That an accepted batch gets run, even after a crash or a full disk, and that turns are fair, with
   up to 12 busy teams on the four workers.
+- That a batch of slow calls doesn't hold another team to its pace. It's proved that lines are parsed
+  and calls are applied only inside the helper that lets other work run meanwhile.
+- That someone in no team is refused before their upload is read.
 - That each route keeps teams apart, and gives no sign of another team's batch. The access test
   reports that it can't judge `/results` and `/events`. The test after it, in src/main.tests, does.
 - Quotas, paging, events, comparisons and the pages' HTML.

@@ -43,7 +43,6 @@ fn set_team(admin: Staff<Text>, request: Request, name: Str, assignment: Assignm
       state.teams.remove(operator.id)
     }
 
-    // A repeated upload would show their old team's batch.
     http.empty(204)
   })
 }
