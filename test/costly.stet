@@ -1,7 +1,6 @@
 // Runs one team's ordinary batch through the built server, beside another's whose calls are slow to
 // work out. A scene can't do this, since computing takes no simulated time.
-import exec
-import ./support/service { operator, start }
+import ./support/service { operator, start, stop }
 
 // Each of these lines has 16 bytes and an LF, so the two batches' turns have as many entries.
 const costly_line = "delete_machine m\n"  // It looks through all of the host's disks.
@@ -35,5 +34,5 @@ fn main() {
   if meanwhile > ordinary_entries / 2 { panic("the ordinary batch was held to the other's pace") }
 
   // A turn that's still being worked out doesn't hold up a shutdown.
-  if exec.stop(server, :term, 10s) is not :exited(0) { panic("the server didn't stop cleanly") }
+  stop(server)
 }

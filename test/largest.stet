@@ -2,7 +2,7 @@
 // small batch has to finish first, and the large one's results have to be exactly right.
 import exec
 import json
-import ./support/service { operator, start }
+import ./support/service { operator, start, stop }
 
 const entries = 1_000_000
 const upload_bytes = 60 << 20
@@ -60,5 +60,5 @@ fn main() {
     panic("the longest line's result is wrong")
   }
 
-  if exec.stop(server, :term, 10s) is not :exited(0) { panic("the server didn't stop cleanly") }
+  stop(server)
 }

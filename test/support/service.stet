@@ -1,5 +1,6 @@
 // Starts the built server and calls it, for the scripts in test/.
 import exec
+import io
 import json { Json }
 import settings
 import tasks
@@ -8,8 +9,8 @@ import web
 pub data Summary { id: Text, stage: Text, done: Int }
 pub Summary is Json
 
-// Starts the server, and waits until it says that it's ready.
-pub fn start() -> exec.Child {
+// Starts the server, and waits until it says that it's ready. `data` is its folder.
+pub fn start(memory: Str = "2G", data: Str = "data") -> exec.Child {
   program = settings.program("PROGRAM") else panic("PROGRAM isn't set")
   options = exec.Start {
     output: :pipe,
@@ -17,6 +18,8 @@ pub fn start() -> exec.Child {
     env: [
       exec.Variable { name: "ADMIN_NAME", value: "root" },
       exec.Variable { name: "ADMIN_PASSWORD", value: "root password" },
+      exec.Variable { name: "STET_MEMORY", value: memory },
+      exec.Variable { name: "DATA", value: data },
     ],
     overrides: exec.any_environment(),
   }
@@ -26,7 +29,18 @@ pub fn start() -> exec.Child {
   server
 }
 
+pub fn stop(server: exec.Child) {
+  if exec.stop(server, :term, 10s) is not :exited(0) { panic("the server didn't stop cleanly") }
+}
+
+// Counts the uploads, result files and state files in a server's folder.
+pub fn count_files(data: Path) -> Int {
+  io.list_names("{data}/blobs").count(name => not name.starts_with("-"))
+}
+
 pub type Operator { api: web.Client, cookie: Text }
+
+pub fn log_in(name: Str) -> Operator { enter("/login", name) }
 
 fn enter(path: Url, name: Str) -> Operator {
   api = web.Client { site: web.site(settings.url("URL") else panic("URL isn't set")) }
@@ -50,6 +64,61 @@ pub fn Operator.upload(self, contents: Str) -> Text {
   json.decode<Summary>(@call("POST", "/batches?mode=continue", :bytes("text/plain", contents))).id
 }
 
+// A refusal has its status and its error, as in "507 server_full".
+pub type Answer = accepted(id: Text) | refused(Text) | lost
+
+pub fn Operator.try_upload(self, contents: Str, key: Str? = none) -> Answer {
+  var headers: List<(Str, Str)> = [("cookie", @cookie)]
+  if key is some(given) { headers.push(("idempotency-key", given)) }
+  sent = @api.send("/batches?mode=continue", web.Request {
+    method: "POST",
+    body: :bytes("text/plain", contents),
+    headers,
+    credential_headers: web.allow_credential_headers(),
+    timeout: 60s,
+  })
+
+  :response(reply) = sent else return :lost
+  body = reply.json()
+  if reply.status == 201 { return :accepted(body.at("id").text()) }
+  :refused("{reply.status} {body.at("error").text()}")
+}
+
+// Returns the ids of the accepted uploads. The others have to be refused for room or for a quota.
+pub fn accepted_ids(answers: [Answer]) -> List<Text> {
+  answers.filter_map(answer => match answer {
+    :accepted(id) => some(copy id)
+    :refused("507 server_full" | "403 over_quota" | "429 too_many_unfinished") => none
+    else => panic("an upload's answer was {answer}")
+  })
+}
+
+data Page is Json { batches: List<Summary>, next: Text? }
+
+pub fn Operator.list(self) -> List<Summary> {
+  var all = List<Summary>(), from = ""
+  loop {
+    page = json.decode<Page>(@call("GET", "/batches?limit=200&from={from}"))
+    all.extend(page.batches)
+    from = page.next else return all
+  }
+}
+
+// Waits for all of the team's batches to finish, and returns their ids, sorted.
+pub fn Operator.wait_for_all(self) -> List<Text> {
+  var seen = @list(), moved_at = Clock.monotonic()
+  while seen.any(batch => batch.stage != "finished") {
+    // A turn that fails is tried again within 30 s.
+    if Clock.monotonic() - moved_at > 1m { panic("the team's batches are stuck") }
+    _ = tasks.sleep(50ms)
+    latest = @list()
+    if latest != seen { moved_at = Clock.monotonic() }
+    seen = latest
+  }
+
+  seen.map(batch => copy batch.id).sorted()
+}
+
 pub fn Operator.summary(self, id: Str) -> Summary {
   json.decode<Summary>(@call("GET", "/batches/{id}"))
 }
@@ -64,7 +133,7 @@ pub fn Operator.wait_for(self, id: Str, test: fn(Summary) -> Bool) {
 
 // Signs someone up, and has the admin put them in the team.
 pub fn operator(name: Str, team: Str) -> Operator {
-  (root, joined) = (enter("/login", "root"), enter("/join", name))
+  (root, joined) = (log_in("root"), enter("/join", name))
   _ = root.call("PUT", "/operators/{name}", :json(json.object().put("team", team).finish()))
   joined
 }
