@@ -10,7 +10,7 @@ pub data Summary { id: Text, stage: Text, done: Int }
 pub Summary is Json
 
 // Starts the server, and waits until it says that it's ready. `data` is its folder.
-pub fn start(memory: Str = "2G", data: Str = "data") -> exec.Child {
+pub fn start(memory: Str = "2G", data: Path = "data") -> exec.Child {
   program = settings.program("PROGRAM") else panic("PROGRAM isn't set")
   options = exec.Start {
     output: :pipe,
@@ -19,7 +19,7 @@ pub fn start(memory: Str = "2G", data: Str = "data") -> exec.Child {
       exec.Variable { name: "ADMIN_NAME", value: "root" },
       exec.Variable { name: "ADMIN_PASSWORD", value: "root password" },
       exec.Variable { name: "STET_MEMORY", value: memory },
-      exec.Variable { name: "DATA", value: data },
+      exec.Variable { name: "DATA", value: data.display() },
     ],
     overrides: exec.any_environment(),
   }
