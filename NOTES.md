@@ -10,10 +10,6 @@
   upload. A blank line is a parse error, and there are no comments.
 - **Who is in a team?** Here anyone may sign up, and can do nothing until an admin puts them in one
   team. If people made their own teams, they could get more turns and more storage by making several.
-- **How much may all the teams hold together?** Each has a quota, but nothing limits their total, and
-  outcomes stay in memory. If that fills, uploads are refused and every team's accepted batches stop,
-  until some are deleted or the server gets more. README.md has the sizes. The alternatives are to
-  expire old batches, or to keep outcomes on disk.
 - **Should turns be equal in size or in time?** Here a turn is 64 KiB of an upload, and ends by saving
   the whole hypervisor, which can be 1.5 MB. Beside a batch that keeps the host that full, another
   team's runs about ten times slower, so 200,000 entries take 1 s. Four or more teams with slow calls
@@ -28,9 +24,13 @@
    entries before that failure left it.
 3. Under continue, every entry is attempted.
 4. A line that doesn't parse gets a parse error. Neither it nor a refused call changes anything.
-5. A batch that was accepted gets run, and a result that I've been shown never changes.
+5. A batch that was accepted finishes without anyone deleting anything, whatever any team uploads
+   within its quotas, so long as the disk has room and the memory limit isn't lowered. A result that
+   I've been shown never changes.
 6. Another team's huge batch, or its many batches, don't hold up mine.
 7. Nobody outside my team can see, change or delete our batches.
+8. One team alone can't use up all of the server's room.
+9. A refused upload leaves no batch and no file behind.
 
 ## Other rules
 - An empty file has no entries, and finishes with an empty result file. A final LF doesn't add an entry.
@@ -42,6 +42,12 @@
 - Quotas are checked at an upload, without counting that upload. So a team can go over by one
   upload, and by the results of its unfinished batches, which are always saved. Those can be
   several GiB.
+- Refusals for size and quota come before `server_full`, and so does the answer to a repeat. But if
+  large bodies that arrive together leave no memory to look at an upload, it just gets `server_full`.
+- `server_full` always has the same message, which tells nothing of other teams' batches. It's also
+  the answer to an upload that wouldn't fit an empty server.
+- While uploads are refused for room, signing in, reading and deleting still work. Deleting a batch
+  gives its room back at once.
 - An idempotency key belongs to its operator in their present team, and lasts as long as its batch. A
   repeat shows the batch as it is now, and a different upload under the same key gets 409. An empty
   key gets 400.

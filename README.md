@@ -11,11 +11,8 @@ Batches run in short turns that are shared between teams, and go on after a rest
     ADMIN_NAME=root ADMIN_PASSWORD='the admin password' tmp/main
 
 It listens on `HOST` (127.0.0.1) and `PORT` (8080), and keeps its data in the folder `DATA` (data).
-To serve other machines, put it behind HTTPS and list its names in `HOSTS`.
-
-Lines that wait to be run are kept in memory, and so are about 2 bytes for each entry that has been
-run, until its batch is deleted. Within its quotas, one team can hold about 300 MB of the first and
-250 MB of the second. Keep the total under half of the machine's memory, or of `STET_MEMORY`.
+To serve other machines, put it behind HTTPS and list its names in `HOSTS`. Its memory limit is
+`STET_MEMORY`, or else the machine's, and should be at least 128M. See [Memory](#memory).
 
 An operator signs up, and the admin puts them in a team:
 
@@ -76,6 +73,30 @@ memory for its running machines, and holds 1,024 machines, 4,096 disks and 16 sn
 A batch may have 60 MiB, 1,000,000 entries and a name of 255 characters. A team can't upload while
 it has 1,000 batches, 1 GiB of files, 100 unfinished batches or 256 MiB of unfinished ones.
 
+## Memory
+
+An upload is accepted only if there's room to finish it and keep its outcomes, along with every batch
+that has been accepted. Otherwise it gets 507 `server_full`. A batch of B bytes and N entries counts as:
+
+| When | Bytes |
+|-|-|
+| Until it's deleted | 8 KiB + 4 × N + B / 128 |
+| Also, until it has finished | 64 KiB + 2 × B, and 512 × N up to 4 MiB for its hypervisor |
+| Also, just as it's uploaded | Twice the most that one of its turns runs, which is 64 KiB and the rest of the line that those end in |
+
+Batches get two fifths of the memory limit, and a team has to leave as much of that free as it then
+holds. So one team alone can have a fifth of the limit, the next half of what's left, and so on.
+**Set the limit to at least 2.5 × (what all teams hold + what the largest holds),** at their busiest.
+
+For example, 1,000,000 entries in 20 MB count as 46 MiB while they run, which needs a limit of 232M,
+and as 4 MiB afterward. Three teams that each keep 50 of those and run two more hold 291 MiB each, and
+need about 3G. An upload of 60 MiB needs about 650M, or 1.2G if it's one line. Whatever the room, one
+that's over a quarter of the limit gets 413, since the server won't read it.
+
+The rest of the limit is for requests, for the turns' own work and for accounts, which aren't
+counted. If that runs out while an upload is being saved, its file can stay until the next start.
+Lowering the limit can stop accepted batches until some are deleted.
+
 ## What's checked
 
 **Proved** of running a batch, for any upload:
@@ -103,7 +124,12 @@ through the request, the store and the files, are only tested.
 - The lookup behind a batch's summary, files and events finds it exactly if the caller's team has it.
   Another team's batches make no difference to that answer, or to the refusal.
 - Stored batches and outcomes are opened only with a team's rights, which an operator gets for their
-  own team alone. The workers and the store's rules can open any team's.
+  own team alone. The workers, and the store's rules and indexes, can open any team's.
+
+**Proved** of the memory estimate, but not of the memory that's really used:
+- The check for room passes no upload that would take the total over two fifths of the limit, and no
+  batch comes to count for more than its upload did.
+- Whatever one team alone has had accepted, another's upload that counts for a tenth of the limit fits.
 
 **Checked on every save,** which is refused if it breaks one of these:
 - Outcomes never change, and agree with their batch's mode and its counts of ok, failed and skipped.
@@ -116,11 +142,15 @@ through the request, the store and the files, are only tested.
   code and message, and the state file's JSON.
 - That an accepted batch gets run, even after a crash or a full disk, and that turns are fair, with
   up to 12 busy teams on the four workers.
+- That the estimate is enough, on the built server with 128M to 2G, under floods of uploads and kills.
+  So are adding up what teams hold, checking each upload against that, and that a refused one leaves
+  no file.
 - That a batch of slow calls doesn't hold another team to its pace. It's proved that lines are parsed
   and calls are applied only inside the helper that lets other work run meanwhile.
 - That someone in no team is refused before their upload is read.
-- That each route keeps teams apart, and gives no sign of another team's batch. The access test
-  reports that it can't judge `/results` and `/events`. The test after it, in src/main.tests, does.
+- That each route keeps teams apart, and gives no sign of another team's batch, beyond that the server
+  is full. The access test reports that it can't judge `/results` and `/events`. The test after it,
+  in src/main.tests, does.
 - Quotas, paging, events, comparisons and the pages' HTML.
 
 **Not tested:** no test runs the pages' script or draws a page. The elements, routes and fields that

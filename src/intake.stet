@@ -9,6 +9,7 @@ import server/verbs { Verbs }
 import ./access { Operator, Viewer }
 import ./batch { Batch, BatchName, EntryCount, Input, Tally, max_entries }
 import ./course { Upload }
+import ./room { Memory }
 import ./runner { Mode }
 import ./state { BatchKey, database, State }
 import ./uploads { Layout }
@@ -45,6 +46,19 @@ fn upload(caller: Operator, request: Request, new: NewBatch, body: http.Body) ->
   )
 
   repeat_key = read_repeat_key(caller, request)
+  (wanted, limit) = (room.wanted_by(body.bytes.size, layout), Memory.limit())
+
+  // If there's no room, say so before writing the file. A request that holds a large body can be
+  // stopped when memory is short, and its file would then stay until the next start.
+  if not room.fits(wanted, database.state().room_taken(team), limit) {
+    database.change(caller.account, (state, tx) => {
+      viewer = access.viewer_for(state, caller)
+      if find_repeat(state, viewer, repeat_key) is not none { return }
+      check_quota(state, viewer, tx.files.bytes_used_by(viewer.team()))
+      check_room(state, viewer, wanted, limit)
+    })
+  }
+
   attachments.create_many(
     rules.caller(caller.account),
     team,
@@ -65,6 +79,7 @@ fn upload(caller: Operator, request: Request, new: NewBatch, body: http.Body) ->
 
       if reply_to_repeat(state, viewer, batch) is some(reply) { return reply }
       check_quota(state, viewer, tx.files.bytes_used_by(team))
+      check_room(state, viewer, wanted, limit)
 
       id = tx.new_id()
       add_batch(edit state, viewer.key(id), batch, body.bytes, layout)
@@ -105,10 +120,13 @@ fn add_batch(edit state: State, key: BatchKey, batch: Batch, contents: [u8], lay
   }
 }
 
+fn find_repeat(state: State, viewer: Viewer, repeat_key: Text?) -> (BatchKey, Private<Batch>)? {
+  state.batches.find(it => it.repeat_key, (viewer.team(), try repeat_key))
+}
+
 // Returns none unless the team already has a batch under this one's idempotency key.
 fn reply_to_repeat(state: State, viewer: Viewer, batch: Batch) -> Response? {
-  ((_, id), stored) =
-    try state.batches.find(it => it.repeat_key, (viewer.team(), try batch.repeat_key))
+  ((_, id), stored) = try find_repeat(state, viewer, batch.repeat_key)
   first = viewer.open(stored)
   if first.upload.sha256 != batch.upload.sha256
       or first.mode != batch.mode
@@ -134,4 +152,23 @@ fn check_quota(state: State, viewer: Viewer, bytes_used: Int) {
       code: "too_many_unfinished",
     )
   }
+}
+
+fn check_room(state: State, viewer: Viewer, wanted: Size, limit: Size) {
+  if not room.fits(wanted, state.room_taken(viewer.team()), limit) { fail server_full() }
+}
+
+fn server_full() -> error.Error {
+  error.with_client_message(
+    error.new(507, "there isn't the memory for another batch", code: "server_full"),
+    "the server has no room for this batch, so try later or delete some batches",
+  )
+}
+
+// The store and the runtime have limits of their own, which large bodies that arrive together can
+// reach. An upload that they refuse for memory gets the same answer as one that we do.
+pub fn as_reported(request: Request, failure: error.Error) -> error.Error {
+  is_upload = request.method == "POST" and request.route() == "/batches"
+  is_for_memory = failure.cause is :no_memory or failure.server_kind() is :over_memory
+  if is_upload and is_for_memory { server_full() } else { failure }
 }

@@ -1,6 +1,7 @@
 // Runs uploaded batches of calls against a simulated hypervisor. NOTES.md lists what must always
 // hold, and README.md says how each of those is checked.
 import cores
+import error
 import settings
 import system
 import server/auth
@@ -56,6 +57,10 @@ fn sign_in(request: http.SignInRequest) -> auth.SignIn<Text> {
     .limit_by_tenant(id => database.state().teams.get(id) else "")
 }
 
+fn errors(request: http.Request, failure: error.Error) -> http.Response {
+  pages.errors(request, intake.as_reported(request, failure))
+}
+
 fn main() {
   system.private_file_modes()  // so that this machine's other users can't read what it saves
   host = settings.host("HOST") else "127.0.0.1"
@@ -71,15 +76,7 @@ fn main() {
   with saved_state.Store = database.open(options) {
     members.add_admin_from_env("ADMIN_NAME", "ADMIN_PASSWORD", database, admin_role)
     cores.each(config.core_count(port), _ => {
-      http.serve(
-        host,
-        port,
-        http_config,
-        sign_in,
-        pages.errors,
-        add_routes,
-        store: database.upkeep(),
-      )
+      http.serve(host, port, http_config, sign_in, errors, add_routes, store: database.upkeep())
     })
   }
 }

@@ -5,6 +5,7 @@ import server/store
 import ./batch { Batch, Input, Piece, Tally }
 import ./course
 import ./outcomes { Outcome }
+import ./room
 import ./runner { Run }
 
 pub const admin_role = 1
@@ -19,8 +20,13 @@ pub type Team = Text
 // A batch's team and its id.
 pub type BatchKey = (Text, Text)
 
-// Both begin with the team.
-pub data BatchIndexes { unfinished: store.Index<Text>, repeat_key: store.Index<(Text, Text)> }
+// Each key begins with the team, except that `all_room` has one key for every batch.
+pub data BatchIndexes {
+  unfinished: store.Index<Text>,
+  repeat_key: store.Index<(Text, Text)>,
+  team_room: store.Index<Text>,
+  all_room: store.Index<Text>,
+}
 
 pub BatchIndexes is store.Indexes<BatchKey, Private<Batch>> {
   fn add_keys(edit self, key: BatchKey, stored: Private<Batch>) {
@@ -28,6 +34,10 @@ pub BatchIndexes is store.Indexes<BatchKey, Private<Batch>> {
     if stored.read_for_index(@repeat_key).repeat_key is some(hash) {
       @repeat_key.add_unique((key.0, hash))
     }
+
+    held = room.held_by(stored.read_for_index(@team_room))
+    @team_room.add_amount(key.0, held)
+    @all_room.add_amount("", held)
   }
 }
 
@@ -48,6 +58,13 @@ pub State is store.Tables
 pub const database = saved_state.Database<State>.new()
 
 pub fn State.unfinished(self) -> List<BatchKey> { @batches.all_by(it => it.unfinished).keys() }
+
+pub fn State.room_taken(self, team: Str) -> room.Taken {
+  room.Taken {
+    by_team: @batches.sum_by(it => it.team_room, team),
+    by_all: @batches.sum_by(it => it.all_room, ""),
+  }
+}
 
 pub fn State.remove_batch(edit self, key: BatchKey) {
   claim @batches.row(key) is none and course.is_unused(self, key)
