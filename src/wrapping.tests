@@ -84,3 +84,51 @@ test "a file isn't refused for looking like a form" {
       == ["parse_error", "ok", "parse_error"]
   })
 }
+
+// Some of these wrap the body, and some only mention a wrapper.
+table HeaderLine | text: Str                                       | wraps: Bool {
+  form           | "Content-Type: multipart/form-data; boundary=x" | true
+  unknown_parts  | "Content-Type:\tmultipart/x-new"                | true
+  plain          | "Content-Type: text/plain; note=multipart/x"    | false
+  longer_name    | "Content-Type: multipartial/x"                  | false
+  gzip_file      | "Content-Type: application/gzip"                | false
+  no_type        | "Content-Type: nonsense"                        | false
+  gzip           | "Content-Encoding: gzip"                        | true
+  unknown_coding | "Content-Encoding: identity2"                   | true
+  first_of_two   | "Content-Encoding: zstd,identity"               | true
+  identity       | "Content-Encoding: identity"                    | false
+  identity_twice | "Content-Encoding: identity ,\tidentity"        | false
+  no_coding      | "Content-Encoding:"                             | false
+  other_header   | "Accept-Encoding: gzip"                         | false
+  longer_header  | "Content-Type-Hint: multipart/mixed"            | false
+}
+
+type HeaderLines = List<HeaderLine> where it.size <= 3
+
+test "an upload is run exactly if none of its headers says that it's wrapped" (
+  lines: HeaderLines,
+  in_capitals: Bool,
+) {
+  headers = lines.map(line => "{line.text}\r\n").join("")
+  with_server(() => {
+    ann = operator("ann", "red")
+    reply = send(ann, if in_capitals { headers.upper_ascii() } else { headers }, small_file)
+    if lines.any(line => line.wraps) {
+      expect_refused(ann, reply)
+    } else {
+      expect results(ann, reply) == "1\t0\tok\tDone\n"
+    }
+  })
+}
+
+fn with_latin_1(media_type: Str) -> List<u8> {
+  concat(["Content-Type: {media_type}; name=caf", [0xE9], "\r\n"])
+}
+
+test "a type's parameters needn't be UTF-8" {
+  with_server(() => {
+    ann = operator("ann", "red")
+    expect_refused(ann, send(ann, with_latin_1("multipart/mixed"), small_file))
+    expect results(ann, send(ann, with_latin_1("text/plain"), small_file)) == "1\t0\tok\tDone\n"
+  })
+}
