@@ -14,8 +14,6 @@
   the whole hypervisor, which can be 1.5 MB. Beside a batch that keeps the host that full, another
   team's runs about ten times slower, so 200,000 entries take 1 s. Four or more teams with slow calls
   fill the workers, and it then takes some seconds. The alternative is to give costly batches fewer turns.
-- **Should a wrapped upload be unwrapped, or refused?** Here the body is the batch file, whatever its
-  headers say. So a gzipped body is run as it is, and so are the extra lines of a form from `curl -F`.
 
 ## What must always hold
 1. My result file has exactly one line for each entry that I uploaded, in my order, even if the
@@ -39,6 +37,8 @@
 - A number out of its range is a parse error. A call with several faults reports the first, and a
   missing machine comes before a missing disk or snapshot.
 - An upload that's too large, in bytes or in entries, gets 413, and none of it is run.
+- A wrapped upload gets 415 even if it repeats an idempotency key, and leaves a new key unused. A bad
+  query's 400 and a 413 for its bytes come first. An empty Content-Encoding counts as none.
 - Quotas are checked at an upload, without counting that upload. So a team can go over by one
   upload, and by the results of its unfinished batches, which are always saved. Those can be
   several GiB.

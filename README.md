@@ -70,6 +70,11 @@ memory for its running machines, and holds 1,024 machines, 4,096 disks and 16 sn
 | `GET /batches/:id/compare/:other?after=&limit=` | How two finished batches' results and final states differ |
 | `DELETE /batches/:id` | Stops the batch, and deletes it with its files |
 
+An upload's body has to be the file itself, as `curl --data-binary @FILE` sends it. It gets 415
+`wrapped_upload` if its Content-Type is any `multipart/` type, or it has any Content-Encoding but
+`identity`, in any letter case. Only those headers are looked at, so with any other Content-Type, or
+none, the bytes are run as they are.
+
 A batch may have 60 MiB, 1,000,000 entries and a name of 255 characters. A team can't upload while
 it has 1,000 batches, 1 GiB of files, 100 unfinished batches or 256 MiB of unfinished ones.
 
@@ -151,7 +156,7 @@ through the request, the store and the files, are only tested.
 - That each route keeps teams apart, and gives no sign of another team's batch, beyond that the server
   is full. The access test reports that it can't judge `/results` and `/events`. The test after it,
   in src/main.tests, does.
-- Quotas, paging, events, comparisons and the pages' HTML.
+- Wrapped uploads, quotas, paging, events, comparisons and the pages' HTML.
 
 **Not tested:** no test runs the pages' script or draws a page. The elements, routes and fields that
 the script names are tested against the server, but its own logic isn't.

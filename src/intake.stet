@@ -13,6 +13,7 @@ import ./room { Memory }
 import ./runner { Mode }
 import ./state { BatchKey, database, State }
 import ./uploads { Layout }
+import ./wrapping
 
 // This has to fit in one change, and in one row if it's a single line. Each can hold 64 MiB.
 const max_upload_bytes = 60 << 20
@@ -37,6 +38,7 @@ pub fn add_routes(edit router: http.Router<Text>) {
 data NewBatch is http.Query { mode: Mode, name: BatchName = "" }
 
 fn upload(caller: Operator, request: Request, new: NewBatch, body: http.Body) -> Response {
+  wrapping.require_unwrapped(request)
   team = database.read(request, state => copy access.viewer_for(state, caller).team())
   layout = request.compute(() => uploads.lay_out(body.bytes, turn_bytes))
   entries = EntryCount.of(layout.entries) else fail error.new(
