@@ -154,3 +154,14 @@ test "a running batch sends the event and the fields that the script reads" {
     expect has_fields(latest.json_at("{list}.0"), columns + fields_read("entry"))
   })
 }
+
+// Returns the body of one of the functions that `follow` declares.
+fn follow_helper(name: Str) -> Text { between(script, "  const {name} = () => ", ";\n") }
+
+test "an update that works clears the message that updates have stopped" {
+  after_update = between(script, "return showProgress(", ";")
+  expect after_update.contains(".then(")
+  (on_success, on_failure) = between(after_update, ".then(", ")").cut_text(", ")
+  expect follow_helper(on_success).contains(`element("problem").textContent = ""`)
+  expect follow_helper(on_failure else "").contains(`element("problem").textContent = stopped`)
+}
