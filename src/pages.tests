@@ -165,3 +165,12 @@ test "an update that works clears the message that updates have stopped" {
   expect follow_helper(on_success).contains(`element("problem").textContent = ""`)
   expect follow_helper(on_failure else "").contains(`element("problem").textContent = stopped`)
 }
+
+// A form's failure stays until the form is sent again. Any other message is about something that
+// can come right by itself.
+test "the script takes back each message of its own, and never someone else's" {
+  problem = `element("problem").textContent`
+  shown = all_between(script, "{problem} = ", ";").filter(it => it is not `""` | "error.message")
+  clearing = script.lines().filter(line => line.contains("{problem} = \"\""))
+  expect clearing.map(line => between(line, "{problem} === ", ")")) == shown
+}
