@@ -55,6 +55,8 @@
 - A batch that can't save, as on a full disk, stays unfinished and is tried again until it's deleted.
 - Comparing matches entries by their numbers. Two differ if their statuses or messages do, or if
   only one batch has that entry. The page's form offers only the 50 batches that are listed with it.
+- A page shows one message at a time, the latest. "Updates have stopped" goes at the next update that
+  works, unless no more can come. An update that works leaves any other message there.
 - Batches stay with the team when an operator leaves it, and are kept until someone deletes them.
 - Someone in no team gets 403 from a team's routes, whatever else is wrong with their request.
 - An admin sees no batches unless they put themselves in a team.

@@ -159,4 +159,5 @@ through the request, the store and the files, are only tested.
 - Wrapped uploads, quotas, paging, events, comparisons and the pages' HTML.
 
 **Not tested:** no test runs the pages' script or draws a page. The elements, routes and fields that
-the script names are tested against the server, but its own logic isn't.
+the script names are tested against the server, but its own logic isn't. How it clears "Updates have
+stopped" is only checked by reading its text.

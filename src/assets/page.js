@@ -66,20 +66,27 @@ async function showProgress(batchUrl) {
   element("bar").value = batch.done;
 }
 
+const stopped = "Updates have stopped. Reload the page.";
+
 // Events can come faster than the page is drawn, so one drawing waits and stands for all of them.
 function follow(eventsUrl) {
   const events = new EventSource(eventsUrl);
-  const report = () => element("problem").textContent = "Updates have stopped. Reload the page.";
+  const isClosed = () => events.readyState === EventSource.CLOSED;
+  const report = () => element("problem").textContent = stopped;
+  // An update that ends after the events have closed is the last, so the message is still true.
+  const withdraw = () => {
+    if (!isClosed() && element("problem").textContent === stopped) element("problem").textContent = "";
+  };
   let drawing = Promise.resolve();
   let isWaiting = false;
 
-  events.addEventListener("error", () => events.readyState === EventSource.CLOSED && report());
+  events.addEventListener("error", () => isClosed() && report());
   events.addEventListener("changed", () => {
     if (isWaiting) return;
     isWaiting = true;
     drawing = drawing.then(() => {
       isWaiting = false;
-      return showProgress(eventsUrl.replace(/\/events$/, "")).catch(report);
+      return showProgress(eventsUrl.replace(/\/events$/, "")).then(withdraw, report);
     });
   });
 }
