@@ -1,19 +1,7 @@
 # Notes
 
 ## Open questions
-- **Does a hypervisor outlive its batch?** The spec doesn't say. Here each batch starts on an empty
-  hypervisor of its own, so a replay gives the same results, and two batches can be compared.
-- **What does a line that doesn't parse get after a batch has stopped?** The spec says both
-  "skipped" and "parse error". Here it's skipped, like every entry after the first failure. A parse
-  error is itself a failure, so it stops a stop-on-error batch.
-- **Is a blank line an entry?** Here every line is, so line N of the results is about line N of the
-  upload. A blank line is a parse error, and there are no comments.
-- **Who is in a team?** Here anyone may sign up, and can do nothing until an admin puts them in one
-  team. If people made their own teams, they could get more turns and more storage by making several.
-- **Should turns be equal in size or in time?** Here a turn is 64 KiB of an upload, and ends by saving
-  the whole hypervisor, which can be 1.5 MB. Beside a batch that keeps the host that full, another
-  team's runs about ten times slower, so 200,000 entries take 1 s. Four or more teams with slow calls
-  fill the workers, and it then takes some seconds. The alternative is to give costly batches fewer turns.
+None.
 
 ## What must always hold
 1. My result file has exactly one line for each entry that I uploaded, in my order, even if the
@@ -21,7 +9,8 @@
 2. Under stop-on-error, every entry after the first failure is skipped, and the hypervisor is as the
    entries before that failure left it.
 3. Under continue, every entry is attempted.
-4. A line that doesn't parse gets a parse error. Neither it nor a refused call changes anything.
+4. A line that doesn't parse gets a parse error, unless it's skipped. Neither it nor a refused call
+   changes anything.
 5. A batch that was accepted finishes without anyone deleting anything, whatever any team uploads
    within its quotas, so long as the disk has room and the memory limit isn't lowered. A result that
    I've been shown never changes.
@@ -31,6 +20,14 @@
 9. A refused upload leaves no batch and no file behind.
 
 ## Other rules
+- Each batch starts on an empty hypervisor of its own, so a replay gives the same results.
+- A parse error is a failure, so it stops a stop-on-error batch. After a batch has stopped, a line
+  that doesn't parse is skipped, like any other.
+- Every line is an entry, so line N of the results is about line N of the upload. A blank line is a
+  parse error, and there are no comments.
+- Anyone may sign up, and can do nothing until an admin puts them in one team.
+- Turns are equal in size, not in time. Beside a batch that keeps its hypervisor full, another team's
+  can run about ten times slower.
 - An empty file has no entries, and finishes with an empty result file. A final LF doesn't add an entry.
 - A CR at the end of a line, and a byte order mark at its start, are ignored. Calls and names are
   case-sensitive.
