@@ -18,6 +18,11 @@ None.
 7. Nobody outside my team can see, change or delete our batches.
 8. One team alone can't use up all of the server's room.
 9. A refused upload leaves no batch and no file behind.
+10. The state after N entries is exactly the final state of a batch of just those N lines, in the
+    same mode.
+11. An entry is shown with its own line, and following `next` gives every match once, in order.
+12. However hard one team looks into its batches, other teams aren't held up and accepted batches
+    still finish.
 
 ## Other rules
 - Each batch starts on an empty hypervisor of its own, so a replay gives the same results.
@@ -52,6 +57,12 @@ None.
 - A batch that can't save, as on a full disk, stays unfinished and is tried again until it's deleted.
 - Comparing matches entries by their numbers. Two differ if their statuses or messages do, or if
   only one batch has that entry. The page's form offers only the 50 batches that are listed with it.
+- Looking into a batch, for its entries, a comparison or an earlier state, changes nothing, counts
+  against no quota, and works while uploads are refused for room.
+- A call's 200 characters are Unicode code points, counted after bad bytes have become U+FFFD.
+- An empty `after` on `/state` gets 400, since it isn't a filter or a whole number. An N that's too
+  large gets 400 even while the batch runs, but another team's batch gets 404 first.
+- The page of the state before an entry works once that entry has been run, and gets 409 until then.
 - A page shows one message at a time, the latest. "Updates have stopped" goes at the next update that
   works, unless no more can come. An update that works leaves any other message there.
 - Batches stay with the team when an operator leaves it, and are kept until someone deletes them.
