@@ -3,7 +3,7 @@ import error
 import server/http
 import server/private_rows { Private, Reader }
 import server/verbs
-import ./batch { Batch }
+import ./batch { Batch, Summary }
 import ./course
 import ./outcomes { Outcome }
 import ./state { BatchKey, State, database }
@@ -63,6 +63,17 @@ pub fn own_batch(state: State, caller: Operator, id: Str) -> Batch {
   }
 
   batch(state, viewer_for(state, caller), id)
+}
+
+pub fn summary(state: State, viewer: Viewer, id: Str) -> Summary {
+  batch(state, viewer, id).summary(id, first_failure(state, viewer, id))
+}
+
+pub fn first_failure(state: State, viewer: Viewer, id: Str) -> Int? {
+  failing = state.pieces.all_with_key(it => it.failures, viewer.key(id))
+  [((_, _, first), stored)] = failing.limit(1).to_list() else return none
+  at = viewer.open(stored).outcomes.find_where(outcome => outcome.is_failure())
+  first + (at else panic("a piece in this index has a failure"))
 }
 
 // Returns up to `limit` of a batch's saved outcomes, starting after entry number `after`.

@@ -67,11 +67,12 @@ pub data Summary {
   entries: Int,
   done: Int,
   tally: Tally,
+  first_failure: Int?,
 }
 
-pub Summary is Json
+pub Summary is Json { writes_null = true }
 
-pub fn Batch.summary(self, id: Str) -> Summary {
+pub fn Batch.summary(self, id: Str, first_failure: Int?) -> Summary {
   Summary {
     id,
     name: @name,
@@ -82,5 +83,6 @@ pub fn Batch.summary(self, id: Str) -> Summary {
     entries: @entries,
     done: @tally.done(),
     tally: @tally,
+    first_failure,
   }
 }

@@ -27,8 +27,7 @@ pub fn list(caller: Operator, request: Request, wanted: Wanted) -> BatchList {
   database.read(request, state => {
     viewer = access.viewer_for(state, caller)
     rows = state.batches.all().under(viewer.team()).reversed()
-    page =
-      rows.page(wanted.from, wanted.limit, ((_, id), stored) => viewer.open(stored).summary(id))
+    page = rows.page(wanted.from, wanted.limit, ((_, id), _) => access.summary(state, viewer, id))
     BatchList { batches: page.items, next: page.next }
   })
 }
@@ -38,7 +37,10 @@ fn find(caller: Operator, request: Request, id: Str) -> Batch {
 }
 
 fn show(caller: Operator, request: Request, id: Str) -> Summary {
-  find(caller, request, id).summary(id)
+  database.read(request, state => {
+    batch = access.own_batch(state, caller, id)
+    batch.summary(id, access.first_failure(state, access.viewer_for(state, caller), id))
+  })
 }
 
 fn delete(caller: Operator, request: Request, id: Str) -> Response {

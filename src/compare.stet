@@ -56,8 +56,8 @@ fn comparison(
   )
 
   Comparison {
-    left: left.summary(left_id),
-    right: right.summary(right_id),
+    left: access.summary(state, viewer, left_id),
+    right: access.summary(state, viewer, right_id),
     same_upload: left.upload.sha256 == right.upload.sha256,
     same_state,
     different_entries,

@@ -85,7 +85,7 @@ fn upload(caller: Operator, request: Request, new: NewBatch, body: http.Body) ->
 
       id = tx.new_id()
       add_batch(edit state, viewer.key(id), batch, body.bytes, layout)
-      Created(batch.summary(id)).respond()
+      Created(batch.summary(id, first_failure: none)).respond()
     },
   )
 }
@@ -136,7 +136,7 @@ fn reply_to_repeat(state: State, viewer: Viewer, batch: Batch) -> Response? {
     fail error.conflict("that key was used for another upload", code: "key_reused")
   }
 
-  Created(first.summary(id)).respond()
+  Created(access.summary(state, viewer, id)).respond()
 }
 
 fn check_quota(state: State, viewer: Viewer, bytes_used: Int) {

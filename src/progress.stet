@@ -20,7 +20,7 @@ pub data EntryList is Json { batch: Summary, entries: List<Entry> }
 pub fn list_entries(caller: Operator, request: Request, id: Str, wanted: Wanted) -> EntryList {
   database.read(request, state => {
     viewer = access.viewer_for(state, caller)
-    batch = access.batch(state, viewer, id).summary(id)
+    batch = access.summary(state, viewer, id)
     var entries = List<Entry>()
     for at, outcome in access.outcomes(state, viewer, id, wanted.after, wanted.limit) {
       entries.push(Entry(wanted.after + at + 1, outcome))

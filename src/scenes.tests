@@ -54,3 +54,23 @@ pub fn three_turns() -> Text {
   ]
   lines.map(wide).join("")
 }
+
+// In continue mode, entry 5 is wrong_state, 6 is parse_error, 7 is not_found and the rest are ok.
+pub const sample = """
+  create_machine web 512
+  create_disk root 10
+  attach_disk web root
+  start_machine web
+  delete_disk root
+  set_memory web lots
+  start_machine web2
+  take_snapshot web root
+  stop_machine web
+  """
+
+// Uploads a batch, waits for it to finish, and returns its path.
+pub fn run_batch(client: TestClient, contents: Str, mode: Str = "continue") -> Text {
+  path = upload(client, mode, contents)
+  _ = finished(client, path)
+  path
+}

@@ -41,6 +41,17 @@ pub BatchIndexes is store.Indexes<BatchKey, Private<Batch>> {
   }
 }
 
+// `failures` has each piece that holds one, under its batch's key.
+pub data PieceIndexes { failures: store.Index<BatchKey> }
+
+pub PieceIndexes is store.Indexes<(Text, Text, Int), Private<Piece>> {
+  fn add_keys(edit self, place: (Text, Text, Int), stored: Private<Piece>) {
+    if stored.read_for_index(@failures).outcomes.any(outcome => outcome.is_failure()) {
+      @failures.add((place.0, place.1))
+    }
+  }
+}
+
 pub type State {
   // Each operator's team, by their member id.
   pub teams: store.Table<Text, Text> = store.Table(),
@@ -50,7 +61,8 @@ pub type State {
   // These two are by the batch's key, and then the number of the row's first entry. Each turn
   // replaces an input with its outcomes.
   pub inputs: store.Table<(Text, Text, Int), Private<Input>> = store.Table(),
-  pub pieces: store.Table<(Text, Text, Int), Private<Piece>> = store.Table(),
+  pub pieces: store.Table<(Text, Text, Int), Private<Piece>, store.InMemory, PieceIndexes> =
+    store.Table(),
 }
 
 pub State is store.Tables
