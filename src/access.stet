@@ -76,23 +76,12 @@ pub fn first_failure(state: State, viewer: Viewer, id: Str) -> Int? {
   first + (at else panic("a piece in this index has a failure"))
 }
 
-// Returns up to `limit` of a batch's saved outcomes, starting after entry number `after`.
-pub fn outcomes(state: State, viewer: Viewer, id: Str, after: Size, limit: Size) -> List<Outcome> {
-  key = viewer.key(id)
-  holding_next =
-    state.pieces.all().under(key).through((key.0, key.1, after + 1)).reversed().limit(1)
-  [start] = holding_next.keys() else return []
-
+// The outcomes of the entries that have been run so far.
+pub fn outcomes(state: State, viewer: Viewer, id: Str) -> List<Outcome> {
   var found = List<Outcome>()
-  for row in state.pieces.all().under(key).from(start) {
+  for row in state.pieces.all().under(viewer.key(id)) {
     stored = row.value()
-    piece = viewer.open(stored).outcomes
-    passed = after + found.size + 1 - row.key().2
-    if passed < piece.size {
-      found.extend(piece[passed..].first_items(limit - found.size))
-    }
-
-    if found.size == limit { break }
+    found.extend(viewer.open(stored).outcomes)
   }
 
   found

@@ -68,11 +68,15 @@ fn Words.disk_size(edit self) -> DiskGib {
 
 const byte_order_mark: [u8] = [0xEF, 0xBB, 0xBF]
 
-// Reads a line that has no LF. It may be any bytes. Windows editors put a mark before the first
-// line and a CR after each one, and those are ignored.
-pub fn parse(line: [u8]) -> Call {
+// Windows editors put a mark before the first line and a CR after each one, and those are ignored.
+fn without_marks(line: [u8]) -> [u8] {
   unmarked = line.strip_prefix(byte_order_mark) else line
-  var words = Words { rest: unmarked.strip_suffix("\r") else unmarked }
+  unmarked.strip_suffix("\r") else unmarked
+}
+
+// Reads a line that has no LF. It may be any bytes.
+pub fn parse(line: [u8]) -> Call {
+  var words = Words { rest: without_marks(line) }
   first = words.next() else fail ParseError.blank_line
   call: Call = match first {
     "create_machine" => :create_machine(words.name(), words.memory())
@@ -92,4 +96,21 @@ pub fn parse(line: [u8]) -> Call {
 
   if words.next() is not none { fail ParseError.too_many_arguments }
   call
+}
+
+const max_shown_chars = 200
+
+// No character has more than four bytes, so these are enough to tell whether a line is cut.
+const max_shown_bytes = 4 * (max_shown_chars + 1)
+
+// Returns a line as an operator is shown it, and whether it was cut short.
+pub fn shown(line: [u8]) -> (Text, Bool) {
+  var text = "", count = 0
+  for char in without_marks(line).first_items(max_shown_bytes).utf8_lossy().chars {
+    if count == max_shown_chars { return (text, true) }
+    text.push_char(char)
+    count += 1
+  }
+
+  (text, false)
 }

@@ -74,3 +74,24 @@ test "whatever follows a call's name is refused, or read as a call that reads ba
 
   expect parse(call.line()) == call
 }
+
+test "a line is shown as its first 200 characters, whatever its bytes" (
+  pattern: List<u8>,
+  repeats: u8,
+) {
+  line = concat(["a", List.filled(repeats, pattern).join([]), "a"])
+  whole = line.utf8_lossy()
+  (text, is_cut) = shown(concat([each("", "\u{FEFF}"), line, each("", "\r")]))
+  expect text.char_list() == whole.char_list().first_items(200)
+  expect is_cut == (whole.char_count() > 200)
+}
+
+test "a line is cut only if it has over 200 characters, however wide they are" {
+  char = each("a", "é", "日", "🙂")
+  expect shown("\u{FEFF}{char.repeat(200)}\r") == (char.repeat(200), false)
+  expect shown(char.repeat(201)) == (char.repeat(200), true)
+}
+
+test "a line is shown with any mark or CR that the parser doesn't ignore" {
+  expect shown("\u{FEFF}\u{FEFF} a\rb \r\r") == ("\u{FEFF} a\rb \r", false)
+}

@@ -2,11 +2,12 @@
 import json { Json }
 import server/http { Request }
 import server/verbs { Verbs }
-import ./access { Operator, Viewer }
-import ./batch { Summary, max_entries }
+import ./access { Operator }
+import ./batch { Summary }
+import ./history
 import ./outcomes { Entry, Outcome }
 import ./progress { Wanted }
-import ./state { State, database }
+import ./state { database }
 
 pub fn add_routes(edit router: http.Router<Text>) {
   router.read("GET /batches/:id/compare/:other", compare)
@@ -34,51 +35,36 @@ pub fn compare(
   other: Str,
   wanted: Wanted,
 ) -> Comparison {
-  database.read(
+  (left, right) = database.read(
     request,
-    state => comparison(state, access.viewer_for(state, caller), id, other, wanted),
-  )
-}
-
-fn comparison(
-  state: State,
-  viewer: Viewer,
-  left_id: Str,
-  right_id: Str,
-  wanted: Wanted,
-) -> Comparison {
-  (left, right) = (access.batch(state, viewer, left_id), access.batch(state, viewer, right_id))
-  same_state = left.reports().state.sha256 == right.reports().state.sha256
-  (different_entries, differences) = find_differences(
-    access.outcomes(state, viewer, left_id, 0, max_entries),
-    access.outcomes(state, viewer, right_id, 0, max_entries),
-    wanted,
+    state => (history.find(state, caller, id), history.find(state, caller, other)),
   )
 
+  same_state = left.batch.reports().state.sha256 == right.batch.reports().state.sha256
+  (different_entries, numbers) = find_differences(left.outcomes, right.outcomes, wanted)
+  (left_entries, right_entries) = (left.entries(numbers), right.entries(numbers))
   Comparison {
-    left: access.summary(state, viewer, left_id),
-    right: access.summary(state, viewer, right_id),
-    same_upload: left.upload.sha256 == right.upload.sha256,
+    left: left.summary,
+    right: right.summary,
+    same_upload: left.batch.upload.sha256 == right.batch.upload.sha256,
     same_state,
     different_entries,
-    differences,
+    differences: List.filled_by(numbers.size, at => Difference {
+      entry: numbers[at],
+      left: left_entries.get(at),
+      right: right_entries.get(at),
+    }),
   }
 }
 
-// Returns how many entries differ in all, and the wanted page of them.
-fn find_differences(left: [Outcome], right: [Outcome], wanted: Wanted) -> (Int, List<Difference>) {
-  var total = 0, page = List<Difference>()
+// Returns how many entries differ in all, and the numbers of the wanted page of them.
+fn find_differences(left: [Outcome], right: [Outcome], wanted: Wanted) -> (Int, List<Int>) {
+  var total = 0, page = List<Int>()
   for at in 0..max(left.size, right.size) {
     if left.get(at) == right.get(at) { continue }
     total += 1
     entry = at + 1
-    if entry > wanted.after and page.size < wanted.limit {
-      page.push(Difference {
-        entry,
-        left: left.get(at).map(outcome => Entry(entry, outcome)),
-        right: right.get(at).map(outcome => Entry(entry, outcome)),
-      })
-    }
+    if entry > wanted.after and page.size < wanted.limit { page.push(entry) }
   }
 
   (total, page)

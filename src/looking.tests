@@ -1,6 +1,9 @@
 // Scenes of operators looking into their batches, to find a failure and see why it happened.
-import server/scenarios { set_disk_fault }
+import json
+import server/scenarios { Reply, TestClient, set_disk_fault }
+import ./compare { Difference }
 import ./main
+import ./outcomes { Entry }
 import ./scenes { finished, operator, run_batch, sample, three_turns, try_upload, upload, wide }
 
 with scenarios
@@ -44,5 +47,55 @@ test "the first failure is null until its turn has been run, and later ones don'
     }
 
     expect seen == [(0, "null"), (2, "null"), (4, "4"), (6, "4"), (8, "4")]
+  })
+}
+
+fn entries_in(reply: Reply) -> List<Entry> { json.decode<List<Entry>>(reply.json_at("entries")) }
+
+const odd_lines: List<u8> = concat([
+  "\u{FEFF}create_machine web 512\r\n\n<b>x</b>",
+  [0xFF],
+  "\nstart_machine{" ".repeat(300)}web\n{"é".repeat(200)}\n",
+])
+
+fn run_odd_lines(client: TestClient) -> Text {
+  created = client.call_with_bytes("POST", "/batches?mode=continue", odd_lines)
+  path = "/batches/{created.text_at("id")}"
+  _ = finished(client, path)
+  path
+}
+
+test "each entry has its own line as its call, whatever is in it" {
+  with_server(() => {
+    ann = operator("ann", "red")
+    entries = entries_in(ann.get("{run_odd_lines(ann)}/entries"))
+    expect entries.map(entry => copy entry.call) == [
+      "create_machine web 512",
+      "",
+      "<b>x</b>\u{FFFD}",
+      "start_machine{" ".repeat(187)}",
+      "é".repeat(200),
+    ]
+    expect entries.map(entry => entry.call_cut) == [false, false, false, true, false]
+  })
+}
+
+test "each side of a comparison has its own call, though only results make a difference" {
+  with_server(() => {
+    ann = operator("ann", "red")
+    (stopped, continued) = (run_batch(ann, sample, "stop_on_error"), run_batch(ann, sample))
+    modes = ann.get("{stopped}/compare/{continued.trim_prefix("/batches/")}")
+    expect modes.int_at("different_entries") == 4
+    expect List.filled_by(4, at => modes.int_at("differences.{at}.entry")) == [6, 7, 8, 9]
+    expect modes.text_at("differences.0.left.call") == "set_memory web lots"
+    expect modes.text_at("differences.0.right.call") == "set_memory web lots"
+
+    short = run_batch(ann, "create_disk d 1\nnonsense")
+    files = ann.get("{short}/compare/{stopped.trim_prefix("/batches/")}?limit=5")
+    expect files.int_at("different_entries") == 8 and files.int_at("differences.0.entry") == 2
+    expect files.text_at("differences.0.left.call") == "nonsense"
+    expect files.text_at("differences.0.right.call") == "create_disk root 10"
+    expect json.decode<Difference>(files.json_at("differences.4"))
+      == Difference { entry: 6, left: none, right: Entry(6, :skipped, "set_memory web lots") }
   })
 }

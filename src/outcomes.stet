@@ -61,12 +61,20 @@ pub fn Outcome.message(self) -> Str {
   }
 }
 
-// A line of the result file, as JSON.
-pub data Entry is Json { entry: Int, code: Int, status: Status, message: Text }
+// A line of the result file as JSON, with the line of the upload that it's about.
+pub data Entry is Json {
+  entry: Int,
+  code: Int,
+  status: Status,
+  message: Text,
+  call: Text,
+  call_cut: Bool,
+}
 
-pub fn Entry.new(number: Int, outcome: Outcome) -> Entry {
+pub fn Entry.new(number: Int, outcome: Outcome, line: [u8]) -> Entry {
   status = outcome.status()
-  Entry { entry: number, code: status.code, status, message: outcome.message() }
+  (call, call_cut) = calls.shown(line)
+  Entry { entry: number, code: status.code, status, message: outcome.message(), call, call_cut }
 }
 
 // Returns the result file's lines for these outcomes. `first` is the number of the first one's

@@ -5,6 +5,7 @@ import server/updates
 import server/verbs { Verbs }
 import ./access { Operator }
 import ./batch { EntryCount, Summary }
+import ./history
 import ./outcomes { Entry }
 import ./state { database }
 
@@ -18,16 +19,10 @@ pub data Wanted is http.Query { after: EntryCount = 0, limit: PageSize = 100 }
 pub data EntryList is Json { batch: Summary, entries: List<Entry> }
 
 pub fn list_entries(caller: Operator, request: Request, id: Str, wanted: Wanted) -> EntryList {
-  database.read(request, state => {
-    viewer = access.viewer_for(state, caller)
-    batch = access.summary(state, viewer, id)
-    var entries = List<Entry>()
-    for at, outcome in access.outcomes(state, viewer, id, wanted.after, wanted.limit) {
-      entries.push(Entry(wanted.after + at + 1, outcome))
-    }
-
-    EntryList { batch, entries }
-  })
+  found = database.read(request, state => history.find(state, caller, id))
+  count = (found.outcomes.size - wanted.after).clamp(0, wanted.limit)
+  entries = found.entries(List.filled_by(count, at => wanted.after + at + 1))
+  EntryList { batch: found.summary, entries }
 }
 
 // Sends a `changed` event at once, and again as the batch moves on. The client then reads the
