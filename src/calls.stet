@@ -114,3 +114,25 @@ pub fn shown(line: [u8]) -> (Text, Bool) {
 
   (text, false)
 }
+
+// This is more than is shown of a line, and more than a call takes without its padding.
+const kept_bytes = 1024
+
+// A word with these in it is too long for a name, and more of them don't change what it means.
+const many_zeros = "0".repeat(max_name_bytes + 1)
+
+// Adds to the start of a line, but leaves out what can't change how the line is shown, whether it
+// parses or what call it is. So a line of any length is held in 2 KiB.
+pub fn add_abridged(edit line: List<u8>, more: [u8]) {
+  claim line.size <= max(old line.size, 2048)
+
+  for byte in more {
+    if line.size >= 2 * kept_bytes { return }
+    if line.size < kept_bytes or not is_padding(byte, after: line) { line.push(byte) }
+  }
+}
+
+fn is_padding(byte: u8, after: [u8]) -> Bool {
+  if byte == '0' { return after.ends_with(many_zeros) }
+  blanks.has(byte) and after.last() is some(last) and blanks.has(last)
+}

@@ -95,3 +95,48 @@ test "a line is cut only if it has over 200 characters, however wide they are" {
 test "a line is shown with any mark or CR that the parser doesn't ignore" {
   expect shown("\u{FEFF}\u{FEFF} a\rb \r\r") == ("\u{FEFF} a\rb \r", false)
 }
+
+table Stretch | text: Str {
+  nothing     | ""
+  spaces      | " "
+  tabs        | "\t "
+  zeros       | "0"
+  letters     | "a"
+  words       | "a "
+  returns     | "\r"
+}
+
+// Some are near the lengths at which a name is too long, and at which a line begins to be abridged.
+const stretch_sizes = [1, 31, 32, 33, 34, 990, 1010, 1024, 3000]
+
+fn expect_abridged_alike(line: [u8], cut: Size) {
+  var abridged = List<u8>()
+  for chunk in line[..cut].chunks(700) { add_abridged(edit abridged, chunk) }
+  abridged.extend(line[cut..])
+  expect shown(abridged) == shown(line)
+  expect (some(parse(abridged)) catch _ { none }) == (some(parse(line)) catch _ { none })
+}
+
+test "a line means and shows the same when its start is abridged" (
+  stretches: [(Stretch, u8); 3],
+  cut: u16,
+) {
+  (name, last) = each(("set_memory", "512"), ("attach_disk", "d"), ("attach_disk", ""))
+  words = ["{name} ", "a ", "{last}\r"]
+  var line = ""
+  for at, (stretch, size) in stretches {
+    line.add(stretch.text.repeat(stretch_sizes[size % stretch_sizes.size]) + words[at])
+  }
+
+  expect_abridged_alike(line, cut % line.size)
+  expect_abridged_alike(line, line.size)
+}
+
+test "a call that's padded in every way still parses once it's abridged" {
+  gap = " \t".repeat(each(1, 500, 3000))
+  zeros = "0".repeat(each(stretch_sizes))
+  line = "\u{FEFF}{gap}set_memory{gap}{"0".repeat(32)}{gap}{zeros}1048576{gap}\r"
+  expect parse(line) == :set_memory("0".repeat(32), 1_048_576)
+  expect_abridged_alike(line, line.size)
+  expect_abridged_alike("{gap}start_machine {zeros}", gap.size + 14 + zeros.size)
+}

@@ -4,10 +4,12 @@ import streams
 import tasks
 import server/attachments { File }
 import server/blobs
+import ./calls
 import ./state { database }
 import ./uploads
 
-// Gives `f` the file's first `count` lines, some at a time, with how many came before them.
+// Gives `f` the file's first `count` lines, some at a time, with how many came before them. One
+// line can be a whole upload, so a long one may be abridged, as `calls.add_abridged` says.
 pub fn each_part(upload: File, count: Size, f: fn(Size, [[u8]]) fails error.Error) {
   var done: Size = 0, reader = Reader { unread: upload.blob.size }
   blobs.read(database.upload_folder(), upload.blob, 0, upload.blob.size, chunk => {
@@ -34,6 +36,6 @@ fn Reader.whole_lines(edit self, chunk: [u8]) -> List<u8> {
   last = if @unread == 0 { some(chunk.size - 1) } else { chunk.find_last('\n') }
   end = last.map(at => at + 1) else 0
   text: List<u8> = if end == 0 { [] } else { replace(edit @started, []) + chunk[..end] }
-  @started.extend(chunk[end..])
+  calls.add_abridged(edit @started, chunk[end..])
   text
 }

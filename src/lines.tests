@@ -21,3 +21,12 @@ test "each line is read back once, in order, wherever the chunks end" (is_lf: Li
   if not line.is_empty() { lines.push(line) }
   expect read_back(file, each(1, 2, 5, 1000)) == lines
 }
+
+test "a reader holds little of a long line, and finds the lines around it" {
+  long = "set_memory{" ".repeat(50_000)}web {"0".repeat(50_000)}64"
+  [first, second, third, last] =
+    read_back("a\n{long}\n{"b".repeat(100_000)}\nc", 1000) else panic("there are four lines")
+  expect first == "a".bytes and last == "c".bytes
+  expect calls.parse(second) == :set_memory("web", 64) and calls.shown(second) == calls.shown(long)
+  expect second.size <= 3048 and third.size <= 3048
+}
