@@ -8,6 +8,10 @@ const name_bytes = ascii_set_where(c => c is 'a'..='z' | 'A'..='Z' | '0'..='9' |
 // The name of a machine, a disk or a snapshot.
 pub type Name = Text where 1 <= it.size <= max_name_bytes
 
+pub fn is_name(word: [u8]) -> Bool {
+  1 <= word.size <= max_name_bytes and word.skip(0, name_bytes) == word.size
+}
+
 pub type MemoryMib = Int where 16 <= it <= 1_048_576
 pub type DiskGib = Int where 1 <= it <= 65_536
 
@@ -24,6 +28,19 @@ pub type Call =
   | take_snapshot(machine: Name, snapshot: Name)
   | restore_snapshot(machine: Name, snapshot: Name)
   | delete_snapshot(machine: Name, snapshot: Name)
+
+// Whether the call gives this name to a machine, a disk or a snapshot.
+pub fn Call.has_name(self, name: Str) -> Bool {
+  match self {
+    :create_machine(only, _) | :set_memory(only, _) | :create_disk(only, _) => only == name
+    :delete_machine(only) | :start_machine(only) | :stop_machine(only) | :delete_disk(only) =>
+      only == name
+    :attach_disk(machine, disk) | :detach_disk(machine, disk) => machine == name or disk == name
+    :take_snapshot(machine, snapshot)
+      | :restore_snapshot(machine, snapshot)
+      | :delete_snapshot(machine, snapshot) => machine == name or snapshot == name
+  }
+}
 
 pub table ParseError | message: Str {
   blank_line         | "The line is blank"
@@ -49,7 +66,7 @@ fn Words.next(edit self) -> [u8]? {
 
 fn Words.name(edit self) -> Name {
   word = @next() else fail ParseError.missing_argument
-  if word.skip(0, name_bytes) < word.size { fail ParseError.bad_name }
+  if not is_name(word) { fail ParseError.bad_name }
   text = word.utf8() else fail ParseError.bad_name
   Name.of(text) else fail ParseError.bad_name
 }

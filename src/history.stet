@@ -1,6 +1,8 @@
 // Looks back at what a batch has run, by putting its saved outcomes together with its file's lines.
 import ./access { Operator }
 import ./batch { Batch, Summary }
+import ./fairness { giving_way }
+import ./filters { Filter }
 import ./lines
 import ./outcomes { Entry, Outcome }
 import ./state { State }
@@ -28,4 +30,21 @@ pub fn History.entries(self, numbers: [Int]) -> List<Entry> {
   })
 
   found
+}
+
+// Returns whether each entry that has been run matches the filter.
+pub fn History.matches(self, filter: Filter) -> List<Bool> {
+  var matches = List.filled(@outcomes.size, true)
+  if filter.status is some(status) {
+    matches = giving_way(() => @outcomes.map(outcome => filters.has_status(outcome, status)))
+  }
+
+  name = filter.about else return matches
+  lines.each_part(@batch.upload, matches.size, (done, part) => {
+    for at, is_about in giving_way(() => part.map(line => filters.is_about(line, name))) {
+      if not is_about { matches[done + at] = false }
+    }
+  })
+
+  matches
 }

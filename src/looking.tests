@@ -1,9 +1,9 @@
 // Scenes of operators looking into their batches, to find a failure and see why it happened.
 import json
-import server/scenarios { Reply, TestClient, set_disk_fault }
+import server/scenarios { Reply, TestClient, set_disk_fault, wait }
 import ./compare { Difference }
 import ./main
-import ./outcomes { Entry }
+import ./outcomes { Entry, Status }
 import ./scenes { finished, operator, run_batch, sample, three_turns, try_upload, upload, wide }
 
 with scenarios
@@ -97,5 +97,78 @@ test "each side of a comparison has its own call, though only results make a dif
     expect files.text_at("differences.0.right.call") == "create_disk root 10"
     expect json.decode<Difference>(files.json_at("differences.4"))
       == Difference { entry: 6, left: none, right: Entry(6, :skipped, "set_memory web lots") }
+  })
+}
+
+// Returns the numbers of the entries that are listed, how many match, and where to go on from.
+fn listed(client: TestClient, path: Str, query: Str) -> (List<Int>, Int, Text) {
+  reply = client.get("{path}/entries?{query}")
+  (entries_in(reply).map(entry => entry.entry), reply.int_at("matching"), reply.json_at("next"))
+}
+
+test "entries can be filtered by their status" {
+  with_server(() => {
+    ann = operator("ann", "red")
+    path = run_batch(ann, sample)
+    expect listed(ann, path, "status=failed&limit=2") == ([5, 6], 3, "6")
+    expect entries_in(ann.get("{path}/entries?status=failed&limit=2")).map(entry => copy entry.call)
+      == ["delete_disk root", "set_memory web lots"]
+    expect listed(ann, path, "status=failed&limit=2&after=6") == ([7], 3, "null")
+    expect listed(ann, path, "status=failed&limit=3") == ([5, 6, 7], 3, "null")
+    expect listed(ann, path, "status=failed&after=100") == ([], 3, "null")
+    expect listed(ann, path, "status=&about=") == ([1, 2, 3, 4, 5, 6, 7, 8, 9], 9, "null")
+    expect listed(ann, path, "limit=2&after=1") == ([2, 3], 9, "3")
+    expect Status.all.map(status => listed(ann, path, "status={status.name}").0)
+      == [[1, 2, 3, 4, 8, 9], [], [6], [7], [], [5], []]
+    for status in ["bad", "OK", "2"] {
+      expect ann.get("{path}/entries?status={status}").status() == 400
+    }
+  })
+}
+
+test "entries can be filtered by a name in their calls" {
+  with_server(() => {
+    ann = operator("ann", "red")
+    path = run_batch(ann, sample)
+    expect listed(ann, path, "about=web") == ([1, 3, 4, 8, 9], 5, "null")
+    expect listed(ann, path, "about=root") == ([2, 3, 5, 8], 4, "null")
+    expect listed(ann, path, "about=root&status=failed") == ([5], 1, "null")
+    for name in ["Web", "512", "a".repeat(32)] {
+      expect listed(ann, path, "about={name}") == ([], 0, "null")
+    }
+
+    for name in ["a/b", "%20", "%FF", "a".repeat(33)] {
+      expect ann.get("{path}/entries?about={name}").status() == 400
+    }
+
+    // The whole line counts, even where its call is cut.
+    expect listed(ann, run_odd_lines(ann), "about=web").0 == [1, 4]
+  })
+}
+
+test "a stopped batch has one failure, and its skipped entries are still about their names" {
+  with_server(() => {
+    ann = operator("ann", "red")
+    path = run_batch(ann, sample, "stop_on_error")
+    expect listed(ann, path, "status=failed") == ([5], 1, "null")
+    expect listed(ann, path, "status=skipped&about=web") == ([8, 9], 2, "null")
+  })
+}
+
+test "a running batch's matches are among the entries that it has run" {
+  with_server(() => {
+    ann = operator("ann", "red")
+    set_disk_fault(:slow(1s))
+    path = upload(ann, "continue", three_turns())
+    var seen = List<(Int, Int, Text)>()
+    while seen.size < 4 {
+      reply = ann.get("{path}/entries?about=a&limit=1")
+      seen.push_unique(
+        (reply.int_at("batch.done"), reply.int_at("matching"), reply.json_at("next"))
+      )
+      wait(100ms)
+    }
+
+    expect seen == [(0, 0, "null"), (2, 1, "null"), (4, 3, "1"), (5, 4, "1")]
   })
 }

@@ -15,6 +15,7 @@ import ./accounts
 import ./batches
 import ./calls
 import ./compare
+import ./fairness
 import ./hypervisor
 import ./intake
 import ./inventory
@@ -22,7 +23,6 @@ import ./pages
 import ./progress
 import ./scheduler
 import ./state { admin_role, database }
-import ./turns
 import ./uploads
 
 // A team's rows can only be opened for someone who is in that team, for a worker, or to check
@@ -36,9 +36,9 @@ claim never uses private_rows.read_as except [
 // An upload decides how long these take, so they have to give way to other teams' turns and
 // requests while they run.
 claim before uploads.lay_out(_, _) inside http.Request.compute { true }
-claim before calls.parse(_) inside turns.giving_way { true }
-claim before hypervisor.Hypervisor.apply(_, _) inside turns.giving_way { true }
-claim before inventory.state_file(_) inside turns.giving_way { true }
+claim before calls.parse(_) inside fairness.giving_way { true }
+claim before hypervisor.Hypervisor.apply(_, _) inside fairness.giving_way { true }
+claim before inventory.state_file(_) inside fairness.giving_way { true }
 
 fn add_routes(edit router: http.Router<Text>) {
   accounts.add_routes(edit router)

@@ -10,6 +10,7 @@ import ./access { Operator }
 import ./batch { EntryCount, Summary }
 import ./batches
 import ./compare
+import ./filters { Filter }
 import ./outcomes { Entry }
 import ./progress
 import ./runner { Mode }
@@ -131,7 +132,8 @@ fn status_cells(entry: Entry?) -> Html {
 }
 
 fn batch_page(caller: Operator, request: Request, id: Str, wanted: progress.Wanted) -> Response {
-  progress.EntryList { batch, entries } = progress.list_entries(caller, request, id, wanted)
+  progress.EntryList { batch, entries, .. } =
+    progress.list_entries(caller, request, id, wanted, Filter {})
   var rows = List<Html>(), links = List<Html>()
   links.push("<a href='/batches/{id}/upload'>Batch file</a>")
   if batch.stage == "finished" {

@@ -5,6 +5,7 @@ import server/updates
 import server/verbs { Verbs }
 import ./access { Operator }
 import ./batch { EntryCount, Summary }
+import ./filters { Filter }
 import ./history
 import ./outcomes { Entry }
 import ./state { database }
@@ -16,13 +17,21 @@ pub fn add_routes(edit router: http.Router<Text>) {
 
 pub type PageSize = Int where 1 <= it <= 1000
 pub data Wanted is http.Query { after: EntryCount = 0, limit: PageSize = 100 }
-pub data EntryList is Json { batch: Summary, entries: List<Entry> }
 
-pub fn list_entries(caller: Operator, request: Request, id: Str, wanted: Wanted) -> EntryList {
+pub data EntryList { batch: Summary, entries: List<Entry>, matching: Int, next: Int? }
+pub EntryList is Json { writes_null = true }
+
+pub fn list_entries(
+  caller: Operator,
+  request: Request,
+  id: Str,
+  wanted: Wanted,
+  filter: Filter,
+) -> EntryList {
   found = database.read(request, state => history.find(state, caller, id))
-  count = (found.outcomes.size - wanted.after).clamp(0, wanted.limit)
-  entries = found.entries(List.filled_by(count, at => wanted.after + at + 1))
-  EntryList { batch: found.summary, entries }
+  page = filters.page_of(found.matches(filter), wanted.after, wanted.limit)
+  entries = found.entries(page.numbers)
+  EntryList { batch: found.summary, entries, matching: page.matching, next: page.next }
 }
 
 // Sends a `changed` event at once, and again as the batch moves on. The client then reads the

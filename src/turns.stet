@@ -1,6 +1,5 @@
 // A turn does the next small part of a batch's work, and saves it in one change. So after a crash
 // or a failure, the batch goes on from its last saved turn, and no entry is applied twice.
-import cores
 import error
 import tasks
 import server/attachments { File }
@@ -10,6 +9,7 @@ import ./access { Viewer }
 import ./batch { Batch, Piece, Reports }
 import ./course { Upload, is_on_course }
 import ./expected
+import ./fairness { giving_way }
 import ./inventory
 import ./outcomes
 import ./runner { Run }
@@ -36,11 +36,6 @@ pub fn take_turn(key: BatchKey) -> Bool {
   }
 
   true
-}
-
-// The workers share one core, with each other and with requests. This lets those run during `work`.
-fn giving_way<R: Copy + Owned>(work: pure fn() -> R) -> R {
-  cores.compute(work) else fail error.unavailable("the server is stopping")
 }
 
 // Saves nothing, and returns false, if the batch was deleted or changed since this turn began.

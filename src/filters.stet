@@ -1,0 +1,46 @@
+// Chooses which of a batch's entries are listed, and cuts them into pages.
+import server/http
+import ./calls
+import ./outcomes { Outcome, Status }
+
+pub const any_failure = "failed"
+
+pub type WantedStatus = Text
+  where it == any_failure or Status.from_name(it) is not none, "must be a status, or failed"
+
+pub type WantedName = Text where calls.is_name(it), "must be 1 to 32 letters, digits or ._-"
+
+// An entry has to match both. An empty one is read as none.
+pub data Filter is http.Query { status: WantedStatus? = none, about: WantedName? = none }
+
+pub fn has_status(outcome: Outcome, wanted: WantedStatus) -> Bool {
+  claim if wanted == "failed" { result == (2 <= outcome.status().code <= 6) }
+
+  if wanted == any_failure { outcome.is_failure() } else { outcome.status().name == wanted }
+}
+
+pub fn is_about(line: [u8], name: Str) -> Bool {
+  call = calls.parse(line) catch _ { return false }
+  call.has_name(name)
+}
+
+// `numbers` are the page's entries, and `matching` counts those of every page.
+pub data Page { numbers: List<Int>, matching: Int, next: Int? }
+
+// `matches` says whether each entry does, starting with the first.
+pub fn page_of(matches: [Bool], after: Size, limit: Size) -> Page {
+  require limit > 0
+
+  var numbers = List<Int>(), next: Int? = none
+  for at in after..matches.size {
+    if not matches[at] { continue }
+    if numbers.size == limit {
+      next = numbers.last()
+      break
+    }
+
+    numbers.push(at + 1)
+  }
+
+  Page { numbers, matching: matches.count(is_match => is_match), next }
+}
