@@ -4,7 +4,10 @@ import server/attachments
 import server/http { Created, Reply, Request, Response }
 import server/verbs { Verbs }
 import ./access { Operator, Viewer }
-import ./batch { Batch, BatchName, Summary }
+import ./batch { Batch, BatchName, EntryCount, Summary }
+import ./fairness { giving_way }
+import ./history
+import ./inventory
 import ./state { database, State }
 
 pub fn add_routes(edit router: http.Router<Text>) {
@@ -13,7 +16,9 @@ pub fn add_routes(edit router: http.Router<Text>) {
   router.write("DELETE /batches/:id", delete)
   router.stream("GET /batches/:id/upload", send_upload)
   router.stream("GET /batches/:id/results", send_results)
-  router.stream("GET /batches/:id/state", send_state)
+
+  // An earlier state takes as long as its entries did, and gives way to other work meanwhile.
+  router.any_cpu(group => group.stream("GET /batches/:id/state", send_state))
 }
 
 type PageSize = Int where 1 <= it <= 200
@@ -69,8 +74,17 @@ fn send_results(caller: Operator, edit out: http.Stream, request: Request, id: S
   )
 }
 
-fn send_state(caller: Operator, edit out: http.Stream, request: Request, id: Str) {
-  file = find(caller, request, id).reports().state
+data Point { after: EntryCount? = none }
+Point is http.Query { null_is_none = false }
+
+fn send_state(caller: Operator, edit out: http.Stream, request: Request, id: Str, point: Point) {
+  batch = find(caller, request, id)
+  if point.after is some(count) {
+    hypervisor = history.hypervisor_after(batch, count)
+    return out.send(http.json(200, giving_way(() => inventory.state_file(hypervisor))))
+  }
+
+  file = batch.reports().state
   attachments.send(
     request,
     database.upload_folder(),

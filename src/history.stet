@@ -1,10 +1,13 @@
 // Looks back at what a batch has run, by putting its saved outcomes together with its file's lines.
+import error
 import ./access { Operator }
-import ./batch { Batch, Summary }
+import ./batch { Batch, EntryCount, Summary }
 import ./fairness { giving_way }
 import ./filters { Filter }
+import ./hypervisor { Hypervisor }
 import ./lines
 import ./outcomes { Entry, Outcome }
+import ./runner { Run }
 import ./state { State }
 
 // A batch at one moment, with the outcome of each entry that had been run by then.
@@ -47,4 +50,26 @@ pub fn History.matches(self, filter: Filter) -> List<Bool> {
   })
 
   matches
+}
+
+// Fails unless the batch's first `count` entries have been run.
+pub fn require_run(batch: Batch, count: EntryCount) {
+  error.check(count <= batch.entries, "the batch doesn't have that many entries")
+  if count > batch.tally.done() {
+    fail error.conflict("that entry hasn't been run yet", code: "not_run_yet")
+  }
+}
+
+// Only a batch's last state is saved, so this runs its first `count` entries again.
+pub fn hypervisor_after(batch: Batch, count: EntryCount) -> Hypervisor {
+  require_run(batch, count)
+  var run = Run(batch.mode)
+  lines.each_part(batch.upload, count, (_, part) => run = giving_way(() => advanced(run, part)))
+  run.hypervisor
+}
+
+fn advanced(run: Run, part: [[u8]]) -> Run {
+  var next = copy run
+  _ = next.advance(part)
+  next
 }

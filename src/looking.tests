@@ -172,3 +172,124 @@ test "a running batch's matches are among the entries that it has run" {
     expect seen == [(0, 0, "null"), (2, 1, "null"), (4, 3, "1"), (5, 4, "1")]
   })
 }
+
+fn sample_state(is_running: Bool) -> Text {
+  `{"used_memory_mib":`
+    + "{if is_running { 512 } else { 0 }},"
+    + `"machines":[{"name":"web","memory_mib":512,"running":`
+    + "{is_running},"
+    + `"snapshots":[]}],"disks":[{"name":"root","size_gib":10,"attached_to":"web"}]}`
+    + "\n"
+}
+
+test "the state after any entry is in the state file's form" {
+  with_server(() => {
+    ann = operator("ann", "red")
+    path = run_batch(ann, sample)
+    empty = ann.get("{path}/state?after=0")
+    expect empty.body == `{"used_memory_mib":0,"machines":[],"disks":[]}` + "\n"
+    expect empty.header("content-type").starts_with("application/json")
+    expect ann.get("{path}/state?after=3").body == sample_state(is_running: false)
+    for after in [4, 7] {
+      expect ann.get("{path}/state?after={after}").body == sample_state(is_running: true)
+    }
+
+    expect ann.get("{path}/state?after=9").body == ann.get("{path}/state").body
+    for after in ["10", "-1", "1.5", "x", "", "1000001"] {
+      expect ann.get("{path}/state?after={after}").status() == 400
+    }
+
+    expect ann.get("{run_batch(ann, "")}/state?after=0").body == empty.body
+  })
+}
+
+test "a stopped batch's state stays as it was before its failure" {
+  with_server(() => {
+    ann = operator("ann", "red")
+    path = run_batch(ann, sample, "stop_on_error")
+    for query in ["", "?after=4", "?after=5", "?after=9"] {
+      expect ann.get("{path}/state{query}").body == sample_state(is_running: true)
+    }
+  })
+}
+
+test "a running batch gives the state after just the entries that it has run" {
+  with_server(() => {
+    ann = operator("ann", "red")
+    set_disk_fault(:slow(1s))
+    path = upload(ann, "continue", three_turns())
+    expect scenarios.becomes_true(1m, () => ann.get(path).int_at("done") == 2)
+    (run, not_run) = (ann.get("{path}/state?after=2"), ann.get("{path}/state?after=3"))
+    expect run.text_at("machines.0.name") == "a" and run.text_at("disks.0.name") == "d"
+    expect not_run.status() == 409 and not_run.text_at("error") == "not_run_yet"
+    expect ann.get("{path}/state?after=6").status() == 400
+    expect ann.get("{path}/state").text_at("error") == "not_finished"
+
+    _ = finished(ann, path)
+    expect ann.get("{path}/state?after=2").body == run.body
+  })
+}
+
+test "another team's batch is refused as one that doesn't exist, whatever is asked of it" {
+  with_server(() => {
+    (ann, bo) = (operator("ann", "red"), operator("bo", "blue"))
+    path = run_batch(ann, sample)
+    for part in ["state?after=3", "state?after=10", "entries?about=web"] {
+      (theirs, missing) = (bo.get("{path}/{part}"), bo.get("/batches/{"0".repeat(32)}/{part}"))
+      expect theirs.status() == 404 and missing.status() == 404 and theirs.body == missing.body
+    }
+  })
+}
+
+// With so few lines, many calls succeed, and each depends on those before it.
+table Step | line: Str              | about: Str? {
+  create   | "create_machine a 64"  | "a"
+  start    | "start_machine a"      | "a"
+  snapshot | "take_snapshot a s"    | "a"
+  resize   | "set_memory a 32"      | "a"
+  restore  | "restore_snapshot a s" | "a"
+  disk     | "create_disk d 1"      | "d"
+  blank    | ""                     | none
+}
+
+type Padding = nothing | some_turn | several_turns
+type Steps = List<(Step, Padding)> where it.size <= 6
+
+// The padding comes first, so the words are found only by reading the line to its end.
+fn padded(step: Step, padding: Padding) -> Text {
+  spaces = match padding {
+    :nothing => 0
+    :some_turn => 40_000
+    :several_turns => 140_000
+  }
+
+  " ".repeat(spaces) + step.line
+}
+
+test "each look into a batch agrees with a batch of just its first lines" (
+  steps: Steps,
+  stops_on_error: Bool,
+) {
+  set_time_limit(120s)
+  mode = if stops_on_error { "stop_on_error" } else { "continue" }
+  all: List<(Step, Padding)> = [(Step.create, Padding.nothing)] + steps
+  lines = all.map(((step, padding)) => padded(step, padding))
+  with_server(() => {
+    ann = operator("ann", "red")
+    path = run_batch(ann, lines.join("\n") + "\n", mode)
+    for count in 0..=lines.size {
+      prefix = run_batch(ann, lines[..count].map(line => "{line}\n").join(""), mode)
+      expect ann.get("{path}/state?after={count}").body == ann.get("{prefix}/state").body
+    }
+
+    var seen = List<(Int, Text)>(), after = "0"
+    while after != "null" {
+      page = ann.get("{path}/entries?about=a&limit=2&after={after}")
+      for entry in entries_in(page) { seen.push((entry.entry, entry.call)) }
+      after = page.json_at("next")
+    }
+
+    numbered = List.filled_by(lines.size, at => (at + 1, copy lines[at].first_bytes(200)))
+    expect seen == numbered.filter(((number, _)) => all[number - 1].0.about == some("a"))
+  })
+}
