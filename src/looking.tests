@@ -293,3 +293,29 @@ test "each look into a batch agrees with a batch of just its first lines" (
     expect seen == numbered.filter(((number, _)) => all[number - 1].0.about == some("a"))
   })
 }
+
+// Returns the text of each cell in the page's tables, with any markup that's in it.
+fn rows_in(page: Reply) -> List<List<Text>> {
+  rows = page.body.split_text("<tr>").list()[1..].map(row => {
+    row.split_text("<td").list()[1..].map(cell => copy cell.cut_text("</td>").0.cut('>').1 else "")
+  })
+
+  rows.filter(cells => not cells.is_empty())
+}
+
+test "a batch's page and a comparison show each call as plain text" {
+  with_server(() => {
+    ann = operator("ann", "red")
+    (odd, other) = (run_odd_lines(ann), run_batch(ann, sample))
+    page = ann.get("/ui{odd}")
+    escaped = "&lt;b&gt;x&lt;/b&gt;\u{FFFD}"
+    expect rows_in(page).map(row => copy row[1])
+      == ["create_machine web 512", "", escaped, "start_machine{" ".repeat(187)}", "é".repeat(200)]
+    expect page.body.count("call cut") == 1
+
+    ids = [odd, other].map(path => copy path.trim_prefix("/batches/"))
+    comparison = ann.get("/ui/compare?left={ids[0]}&right={ids[1]}")
+    expect rows_in(comparison)
+      .any(row => row[0] == "3" and row[1] == escaped and row[5] == "attach_disk web root")
+  })
+}

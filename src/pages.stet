@@ -120,15 +120,18 @@ fn list_page(caller: Operator, request: Request, wanted: batches.Wanted) -> Resp
   )
 }
 
-fn status_cells(entry: Entry?) -> Html {
-  shown = entry else return "<td colspan='3' class='quiet'>No such entry</td>"
+fn entry_cells(entry: Entry?) -> Html {
+  shown = entry else return "<td colspan='4' class='quiet'>No such entry</td>"
   color = match shown.status {
     :ok => "good"
     :skipped => "quiet"
     else => "bad"
   }
 
-  "<td>{shown.code}</td><td class='{color}'>{shown.status.name}</td><td>{shown.message}</td>"
+  """
+    <td class="{if shown.call_cut { "call cut" } else { "call" }}">{shown.call}</td>
+    <td>{shown.code}</td><td class='{color}'>{shown.status.name}</td><td>{shown.message}</td>
+    """
 }
 
 fn batch_page(caller: Operator, request: Request, id: Str, wanted: progress.Wanted) -> Response {
@@ -138,7 +141,7 @@ fn batch_page(caller: Operator, request: Request, id: Str, wanted: progress.Want
   links.push("<a href='/batches/{id}/upload'>Batch file</a>")
   if batch.stage == "finished" {
     for entry in entries {
-      rows.push("<tr><td>{entry.entry}</td>{status_cells(entry)}</tr>")
+      rows.push("<tr><td>{entry.entry}</td>{entry_cells(entry)}</tr>")
     }
 
     links.push(
@@ -158,7 +161,7 @@ fn batch_page(caller: Operator, request: Request, id: Str, wanted: progress.Want
     <span id="skipped">{batch.tally.skipped.with_commas()}</span> skipped</p>
     <progress id="bar" value="{batch.done}" max="{batch.entries}"></progress>
     <form id="delete" action="/batches/{id}">{links}<button>Delete</button></form>
-    <table><thead><tr><th>Entry</th><th>Code</th><th>Status</th><th>Message</th></tr></thead>
+    <table><thead><tr><th>Entry</th><th>Call</th><th>Code</th><th>Status</th><th>Message</th></tr></thead>
     <tbody id="entries">{rows}</tbody></table>
     """)
 }
@@ -174,7 +177,7 @@ fn compare_page(caller: Operator, request: Request, pair: Pair) -> Response {
   shown = found.differences.first_items(differences_per_page)
   var rows = List<Html>()
   for row in shown {
-    rows.push("<tr><td>{row.entry}</td>{status_cells(row.left)}{status_cells(row.right)}</tr>")
+    rows.push("<tr><td>{row.entry}</td>{entry_cells(row.left)}{entry_cells(row.right)}</tr>")
   }
 
   next: Html = if found.differences.size > shown.size and shown.last() is some(last) {
@@ -192,7 +195,7 @@ fn compare_page(caller: Operator, request: Request, pair: Pair) -> Response {
       The final states are {if found.same_state { "the same" } else { "different" }}.
       The results differ at {found.different_entries.with_noun("entry", "entries")}.</p>
       <table hidden={rows.is_empty()}><tr><th>Entry</th>
-      <th colspan="3">{link(found.left)}</th><th colspan="3">{link(found.right)}</th></tr>{rows}</table>
+      <th colspan="4">{link(found.left)}</th><th colspan="4">{link(found.right)}</th></tr>{rows}</table>
       <nav>{next}</nav>
       """,
   )

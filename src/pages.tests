@@ -152,6 +152,11 @@ test "a running batch sends the event and the fields that the script reads" {
     expect latest.int_at("{list}.size") == 2 and latest.int_at("{list}.0.entry") == 2
     columns = json.decode<List<Text>>(between(script, "for (const name of ", ")"))
     expect has_fields(latest.json_at("{list}.0"), columns + fields_read("entry"))
+
+    // Its cells are those that the page's table has headings for, and it fills them as plain text.
+    headings = all_between(ann.get("/ui{path}").body, "<th>", "</th>")
+    expect headings.map(heading => heading.lower_ascii()) == columns
+    expect script.contains("row.insertCell().textContent = entry[name]")
   })
 }
 

@@ -49,8 +49,9 @@ const shownEntries = 20;
 
 function entryRow(entry) {
   const row = document.createElement("tr");
-  for (const name of ["entry", "code", "status", "message"]) row.insertCell().textContent = entry[name];
-  row.cells[2].className = { ok: "good", skipped: "quiet" }[entry.status] ?? "bad";
+  for (const name of ["entry", "call", "code", "status", "message"]) row.insertCell().textContent = entry[name];
+  row.cells[1].className = entry.call_cut ? "call cut" : "call";
+  row.cells[3].className = { ok: "good", skipped: "quiet" }[entry.status] ?? "bad";
   return row;
 }
 

@@ -9,6 +9,8 @@ input, select, button { font: inherit; padding: .25rem .6rem; max-width: 18rem; 
 progress { width: 100%; height: 1.2rem; accent-color: var(--accent); }
 table { width: 100%; border-collapse: collapse; font-variant-numeric: tabular-nums; }
 th, td { text-align: left; padding: .3rem .6rem; border-bottom: 1px solid var(--line); }
+.call { font-family: ui-monospace, monospace; white-space: pre-wrap; overflow-wrap: anywhere; }
+.cut::after { content: "…"; color: #888; }
 .good { color: var(--good); }
 .bad, #problem { color: var(--bad); }
 .quiet { color: #888; }
