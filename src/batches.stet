@@ -41,7 +41,7 @@ fn find(caller: Operator, request: Request, id: Str) -> Batch {
   database.read(request, state => access.own_batch(state, caller, id))
 }
 
-fn show(caller: Operator, request: Request, id: Str) -> Summary {
+pub fn show(caller: Operator, request: Request, id: Str) -> Summary {
   database.read(request, state => {
     batch = access.own_batch(state, caller, id)
     batch.summary(id, access.first_failure(state, access.viewer_for(state, caller), id))

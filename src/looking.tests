@@ -319,3 +319,59 @@ test "a batch's page and a comparison show each call as plain text" {
       .any(row => row[0] == "3" and row[1] == escaped and row[5] == "attach_disk web root")
   })
 }
+
+// Returns the address of each link that has this label.
+fn links_in(page: Reply, label: Str) -> List<Text> {
+  parts = page.body.split_text("'>{label}</a>").list()
+  parts[..parts.size - 1].map(before => copy before.cut_last('\'').1 else "")
+}
+
+fn numbers_in(page: Reply) -> List<Int> { rows_in(page).map(row => row[0].to_int() else 0) }
+
+fn numbers_from(first: Int, last: Int) -> List<Int> {
+  List.filled_by(last - first + 1, at => first + at)
+}
+
+fn many_failures() -> Text {
+  "create_machine web 512\nstart_machine web\n" + "start_machine db\n".repeat(150)
+}
+
+test "the link to the first failure opens the whole list five entries earlier, or at the start" {
+  with_server(() => {
+    ann = operator("ann", "red")
+    (failure, opens_at) = each((1, 1), (3, 1), (6, 1), (7, 2), (300, 295))
+    good = List.filled_by(failure - 1, at => "create_disk d{at} 1\n").join("")
+    path = run_batch(ann, "{good}start_machine db\ncreate_disk last 1")
+    [link] = links_in(ann.get("/ui{path}?status=skipped&about=db"), "First failure")
+      else panic("there's one link")
+    expect numbers_in(ann.get(link)) == numbers_from(opens_at, failure + 1)
+
+    expect links_in(ann.get("/ui{run_batch(ann, good)}"), "First failure").is_empty()
+  })
+}
+
+test "a batch's page counts the matches, and keeps its filters from one page to the next" {
+  with_server(() => {
+    ann = operator("ann", "red")
+    path = run_batch(ann, many_failures() + each("", "start_machine x\ncreate_disk db 1"))
+    whole = ann.get("/ui{path}")
+    expect numbers_in(ann.get(links_in(whole, "First failure")[0])) == numbers_from(1, 100)
+    expect whole.body.contains("<form id=\"filter\" action=\"/ui{path}\">")
+    expect ["name=\"status\"", "name=\"about\""].all(field => whole.body.contains(field))
+    expect whole.body.count("<option ") == 9 and not whole.body.contains("selected")
+
+    // The longer file has an entry that each filter alone would let through.
+    about = if ann.get(path).int_at("entries") == 152 { "" } else { "db" }
+    first = ann.get("/ui{path}?status=failed&about={about}")
+    expect first.contains("150 entries match") and numbers_in(first) == numbers_from(3, 102)
+
+    second = ann.get(links_in(first, "Next entries")[0])
+    expect second.contains("150 entries match") and numbers_in(second) == numbers_from(103, 152)
+    expect links_in(second, "Next entries").is_empty()
+    expect second.body.contains("value='failed' selected")
+      and second.body.contains("name=\"about\" value=\"{about}\"")
+
+    refused = ann.get("/ui{path}?about=a/b")
+    expect refused.status() == 400 and refused.contains("1 to 32 letters")
+  })
+}

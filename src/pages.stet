@@ -11,7 +11,7 @@ import ./batch { EntryCount, Summary }
 import ./batches
 import ./compare
 import ./filters { Filter }
-import ./outcomes { Entry }
+import ./outcomes { Entry, Status }
 import ./progress
 import ./runner { Mode }
 
@@ -134,21 +134,68 @@ fn entry_cells(entry: Entry?) -> Html {
     """
 }
 
-fn batch_page(caller: Operator, request: Request, id: Str, wanted: progress.Wanted) -> Response {
-  progress.EntryList { batch, entries, .. } =
-    progress.list_entries(caller, request, id, wanted, Filter {})
-  var rows = List<Html>(), links = List<Html>()
+fn entry_table(rows: [Html]) -> Html {
+  """
+    <table><thead><tr><th>Entry</th><th>Call</th><th>Code</th><th>Status</th><th>Message</th></tr></thead>
+    <tbody id="entries">{rows}</tbody></table>
+    """
+}
+
+fn filter_form(id: Str, filter: Filter) -> Html {
+  var options = List<Html>()
+  for name in [filters.any_failure].list() + Status.all.map(status => status.name) {
+    options.push("<option value='{name}' selected={filter.status == some(name)}>{name}</option>")
+  }
+
+  """
+    <form id="filter" action="/ui/batches/{id}">
+    <label>Status <select name="status"><option value="">any</option>{options}</select></label>
+    <label>About <input name="about" value="{filter.about else ""}" placeholder="machine, disk or snapshot"></label>
+    <button>Filter</button></form>
+    """
+}
+
+fn finished_entries(list: progress.EntryList, filter: Filter) -> Html {
+  id = list.batch.id
+  var rows = List<Html>()
+  for entry in list.entries {
+    rows.push("<tr><td>{entry.entry}</td>{entry_cells(entry)}</tr>")
+  }
+
+  (status, about) = (filter.status else "", filter.about else "")
+  next: Html = if list.next is some(last) {
+    "<a href='/ui/batches/{id}?after={last}&status={status}&about={about}'>Next entries</a>"
+  } else {
+    ""
+  }
+
+  """
+    {filter_form(id, filter)}
+    <nav><span>{list.matching.with_noun("entry matches", "entries match")}.</span>{next}</nav>
+    {entry_table(rows)}
+    """
+}
+
+const entries_before_failure = 5
+
+fn batch_page(
+  caller: Operator,
+  request: Request,
+  id: Str,
+  wanted: progress.Wanted,
+  filter: Filter,
+) -> Response {
+  batch = batches.show(caller, request, id)
+  var links = List<Html>(), entries = entry_table([])  // The script fills a running batch's table.
   links.push("<a href='/batches/{id}/upload'>Batch file</a>")
   if batch.stage == "finished" {
-    for entry in entries {
-      rows.push("<tr><td>{entry.entry}</td>{entry_cells(entry)}</tr>")
-    }
-
+    entries = finished_entries(progress.list_entries(caller, request, id, wanted, filter), filter)
     links.push(
       "<a href='/batches/{id}/results'>Results</a><a href='/batches/{id}/state'>Final state</a>"
     )
-    if entries.last() is some(last) and last.entry < batch.done {
-      links.push("<a href='/ui/batches/{id}?after={last.entry}'>Next entries</a>")
+    if batch.first_failure is some(failure) {
+      after = max(failure - 1 - entries_before_failure, 0)
+      links.push("<a href='/ui/batches/{id}?after={after}'>First failure</a>")
     }
   } else {
     links.push("<a id='events' href='/batches/{id}/events' hidden></a>")
@@ -161,8 +208,7 @@ fn batch_page(caller: Operator, request: Request, id: Str, wanted: progress.Want
     <span id="skipped">{batch.tally.skipped.with_commas()}</span> skipped</p>
     <progress id="bar" value="{batch.done}" max="{batch.entries}"></progress>
     <form id="delete" action="/batches/{id}">{links}<button>Delete</button></form>
-    <table><thead><tr><th>Entry</th><th>Call</th><th>Code</th><th>Status</th><th>Message</th></tr></thead>
-    <tbody id="entries">{rows}</tbody></table>
+    {entries}
     """)
 }
 
