@@ -3,15 +3,21 @@
 import json { Json }
 import ./hypervisor { Hypervisor, Machine }
 
-data Inventory is Json {
+pub data Inventory is Json {
   used_memory_mib: Int,
   machines: List<ListedMachine>,
   disks: List<ListedDisk>,
 }
 
-data ListedMachine { name: Text, memory_mib: Int, running: Bool, snapshots: List<ListedSnapshot> }
-data ListedSnapshot { name: Text, memory_mib: Int, running: Bool }
-data ListedDisk { name: Text, size_gib: Int, attached_to: Text? }
+pub data ListedMachine {
+  name: Text,
+  memory_mib: Int,
+  running: Bool,
+  snapshots: List<ListedSnapshot>,
+}
+
+pub data ListedSnapshot { name: Text, memory_mib: Int, running: Bool }
+pub data ListedDisk { name: Text, size_gib: Int, attached_to: Text? }
 
 fn list_machine(name: Str, machine: Machine) -> ListedMachine {
   snapshots = machine.snapshots.map((snapshot, condition) => ListedSnapshot {
@@ -28,7 +34,7 @@ fn list_machine(name: Str, machine: Machine) -> ListedMachine {
   }
 }
 
-pub fn state_file(hypervisor: Hypervisor) -> Text {
+pub fn Inventory.new(hypervisor: Hypervisor) -> Inventory {
   machines = hypervisor.machines.map(list_machine)
   disks = hypervisor.disks.map((name, disk) => ListedDisk {
     name,
@@ -36,11 +42,11 @@ pub fn state_file(hypervisor: Hypervisor) -> Text {
     attached_to: disk.machine,
   })
 
-  inventory = Inventory {
+  Inventory {
     used_memory_mib: hypervisor.used_mib,
     machines: machines.sorted_by(machine => machine.name[..]),
     disks: disks.sorted_by(disk => disk.name[..]),
   }
-
-  "{json.encode(inventory)}\n"
 }
+
+pub fn state_file(hypervisor: Hypervisor) -> Text { "{json.encode(Inventory(hypervisor))}\n" }

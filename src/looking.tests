@@ -375,3 +375,45 @@ test "a batch's page counts the matches, and keeps its filters from one page to 
     expect refused.status() == 400 and refused.contains("1 to 32 letters")
   })
 }
+
+test "each row links to the state just before its entry" {
+  with_server(() => {
+    ann = operator("ann", "red")
+    links = links_in(ann.get("/ui{run_batch(ann, many_failures())}"), "State before")
+    expect links.size == 100
+    expect rows_in(ann.get(links[0])) == [["1", "create_machine web 512", "0", "ok", "Done"]]
+
+    second = ann.get(links[1])
+    expect rows_in(second)
+      == [["2", "start_machine web", "0", "ok", "Done"], ["web", "512 MiB", "stopped", ""]]
+    expect second.contains("has 0 MiB used and 1,048,576 MiB free")
+
+    third = ann.get(links[2])
+    expect rows_in(third) == [
+      ["3", "start_machine db", "3", "not_found", "There is no such machine"],
+      ["web", "512 MiB", "running", ""],
+    ]
+    expect third.contains("has 512 MiB used and 1,048,064 MiB free")
+  })
+}
+
+test "the page of a state has its snapshots and disks, and needs an entry that has been run" {
+  with_server(() => {
+    (ann, bo) = (operator("ann", "red"), operator("bo", "blue"))
+    path = run_batch(ann, "{sample}\ncreate_disk a 2000\n<b>")
+    expect rows_in(ann.get("/ui{path}/state?before=11")) == [
+      ["11", "&lt;b&gt;", "2", "parse_error", "There is no such call"],
+      ["web", "512 MiB", "stopped", "<div>root: 512 MiB, running</div>"],
+      ["a", "2,000 GiB", ""],
+      ["root", "10 GiB", "web"],
+    ]
+    for before in ["0", "12", ""] {
+      expect ann.get("/ui{path}/state?before={before}").status() == 400
+    }
+
+    expect bo.get("/ui{path}/state?before=12").status() == 404
+
+    set_disk_fault(:slow(1s))
+    expect ann.get("/ui{upload(ann, "continue", sample)}/state?before=1").status() == 409
+  })
+}

@@ -39,6 +39,7 @@ claim before uploads.lay_out(_, _) inside http.Request.compute { true }
 claim before calls.parse(_) inside fairness.giving_way { true }
 claim before hypervisor.Hypervisor.apply(_, _) inside fairness.giving_way { true }
 claim before inventory.state_file(_) inside fairness.giving_way { true }
+claim before inventory.Inventory.new(_) inside fairness.giving_way { true }
 
 fn add_routes(edit router: http.Router<Text>) {
   accounts.add_routes(edit router)

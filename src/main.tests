@@ -138,6 +138,9 @@ fn set_up_team(name: Str) -> Customer {
   })
 
   _ = owner.get("/batches/{ids[0]}/compare/{ids[1]}")
+  _ = owner.get("/batches/{ids[0]}/entries?status=ok&about={name}")
+  _ = owner.get("/batches/{ids[0]}/state?after=1")
+  _ = owner.get("/ui/batches/{ids[0]}/state?before=3")
   _ = owner.get("/ui/compare?left={ids[0]}&right={ids[1]}")
   Customer {
     people: [owner],

@@ -7,13 +7,18 @@ import server/http { Anyone, IfSignedIn, Request, Response }
 import server/page
 import server/verbs { Verbs }
 import ./access { Operator }
-import ./batch { EntryCount, Summary }
+import ./batch { EntryCount, Summary, max_entries }
 import ./batches
 import ./compare
+import ./fairness { giving_way }
 import ./filters { Filter }
+import ./history
+import ./hypervisor { host_memory_mib }
+import ./inventory { Inventory }
 import ./outcomes { Entry, Status }
 import ./progress
 import ./runner { Mode }
+import ./state { database }
 
 const script: Literal = embed "assets/page.js"
 const style: Literal = embed "assets/style.css"
@@ -22,6 +27,7 @@ pub fn add_routes(edit router: http.Router<Text>) {
   router.read("GET /", front_page)
   router.read("GET /ui", list_page)
   router.read("GET /ui/batches/:id", batch_page)
+  router.read("GET /ui/batches/:id/state", state_page)
   router.read("GET /ui/compare", compare_page)
   router.read("GET /page.js", (_: Anyone) => http.asset("text/javascript", script))
   router.read("GET /style.css", (_: Anyone) => http.asset("text/css", style))
@@ -134,9 +140,10 @@ fn entry_cells(entry: Entry?) -> Html {
     """
 }
 
-fn entry_table(rows: [Html]) -> Html {
+fn entry_table(rows: [Html], has_links: Bool = false) -> Html {
+  links: Html = if has_links { "<th>State</th>" } else { "" }
   """
-    <table><thead><tr><th>Entry</th><th>Call</th><th>Code</th><th>Status</th><th>Message</th></tr></thead>
+    <table><thead><tr><th>Entry</th><th>Call</th><th>Code</th><th>Status</th><th>Message</th>{links}</tr></thead>
     <tbody id="entries">{rows}</tbody></table>
     """
 }
@@ -159,7 +166,10 @@ fn finished_entries(list: progress.EntryList, filter: Filter) -> Html {
   id = list.batch.id
   var rows = List<Html>()
   for entry in list.entries {
-    rows.push("<tr><td>{entry.entry}</td>{entry_cells(entry)}</tr>")
+    rows.push("""
+      <tr><td>{entry.entry}</td>{entry_cells(entry)}
+      <td><a href='/ui/batches/{id}/state?before={entry.entry}'>State before</a></td></tr>
+      """)
   }
 
   (status, about) = (filter.status else "", filter.about else "")
@@ -172,7 +182,7 @@ fn finished_entries(list: progress.EntryList, filter: Filter) -> Html {
   """
     {filter_form(id, filter)}
     <nav><span>{list.matching.with_noun("entry matches", "entries match")}.</span>{next}</nav>
-    {entry_table(rows)}
+    {entry_table(rows, has_links: true)}
     """
 }
 
@@ -210,6 +220,62 @@ fn batch_page(
     <form id="delete" action="/batches/{id}">{links}<button>Delete</button></form>
     {entries}
     """)
+}
+
+fn power(is_running: Bool) -> Str {
+  if is_running { "running" } else { "stopped" }
+}
+
+fn inventory_tables(listed: Inventory) -> Html {
+  var machines = List<Html>(), disks = List<Html>()
+  for machine in listed.machines {
+    var snapshots = List<Html>()
+    for saved in machine.snapshots {
+      snapshots.push(
+        "<div>{saved.name}: {saved.memory_mib.with_commas()} MiB, {power(saved.running)}</div>"
+      )
+    }
+
+    machines.push("""
+      <tr><td>{machine.name}</td><td>{machine.memory_mib.with_commas()} MiB</td>
+      <td>{power(machine.running)}</td><td>{snapshots}</td></tr>
+      """)
+  }
+
+  for disk in listed.disks {
+    disks.push("""
+      <tr><td>{disk.name}</td><td>{disk.size_gib.with_commas()} GiB</td><td>{disk.attached_to else ""}</td></tr>
+      """)
+  }
+
+  free_mib = host_memory_mib - listed.used_memory_mib
+  """
+    <p>The host has {listed.used_memory_mib.with_commas()} MiB used and {free_mib.with_commas()} MiB free.</p>
+    <h2>Machines</h2>
+    <table><tr><th>Machine</th><th>Memory</th><th>Power</th><th>Snapshots</th></tr>{machines}</table>
+    <h2>Disks</h2>
+    <table><tr><th>Disk</th><th>Size</th><th>Attached to</th></tr>{disks}</table>
+    """
+}
+
+type EntryNumber = Int where 1 <= it <= max_entries
+data Point is http.Query { before: EntryNumber }
+
+fn state_page(caller: Operator, request: Request, id: Str, point: Point) -> Response {
+  found = database.read(request, state => history.find(state, caller, id))
+  history.require_run(found.batch, point.before)
+  [entry] = found.entries([point.before]) else panic("an entry that has been run can be shown")
+  hypervisor = history.hypervisor_after(found.batch, point.before - 1)
+  row: Html = "<tr><td>{entry.entry}</td>{entry_cells(entry)}</tr>"
+  layout(
+    200,
+    "The state before entry {entry.entry}",
+    """
+      <p>{link(found.summary)}, {mode_label(found.summary.mode)}</p>
+      {entry_table([row])}
+      {giving_way(() => inventory_tables(Inventory(hypervisor)))}
+      """,
+  )
 }
 
 const differences_per_page = 100

@@ -135,7 +135,8 @@ test "a running batch sends the event and the fields that the script reads" {
   with_server(() => {
     ann = operator("ann", "red")
     path = slow_batch(ann)
-    events = between(ann.get("/ui{path}").body, "<a id='events' href='", "'")
+    running = ann.get("/ui{path}")
+    events = between(running.body, "<a id='events' href='", "'")
     expect events == "{path}{between(script, "eventsUrl.replace(/\\", "$")}"
     expect all_between(script, "events.addEventListener(\"", "\"")
       .has(ann.stream(events).next(1s).header("event"))
@@ -154,7 +155,7 @@ test "a running batch sends the event and the fields that the script reads" {
     expect has_fields(latest.json_at("{list}.0"), columns + fields_read("entry"))
 
     // Its cells are those that the page's table has headings for, and it fills them as plain text.
-    headings = all_between(ann.get("/ui{path}").body, "<th>", "</th>")
+    headings = all_between(running.body, "<th>", "</th>")
     expect headings.map(heading => heading.lower_ascii()) == columns
     expect script.contains("row.insertCell().textContent = entry[name]")
   })

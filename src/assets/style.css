@@ -4,6 +4,7 @@ header { display: flex; justify-content: space-between; align-items: center; bor
 header a { font-weight: 600; color: inherit; text-decoration: none; padding: .8rem 0; }
 a { color: var(--accent); }
 h1 { font-size: 1.4rem; overflow-wrap: anywhere; }
+h2 { font-size: 1.1rem; }
 form, nav { display: flex; flex-wrap: wrap; gap: .6rem 1rem; align-items: center; margin: .8rem 0; }
 input, select, button { font: inherit; padding: .25rem .6rem; max-width: 18rem; }
 progress { width: 100%; height: 1.2rem; accent-color: var(--accent); }
