@@ -59,6 +59,10 @@ None.
   only one batch has that entry. The page's form offers only the 50 batches that are listed with it.
 - Looking into a batch, for its entries, a comparison or an earlier state, changes nothing, counts
   against no quota, and works while uploads are refused for room.
+- A team has one look under way at a time, so its own long one holds up its others, and its running
+  batches' pages. The server has one for each 64 MiB of its memory limit, and at least two. A look
+  gets 429 `try_again` after 30 s of waiting for either, or at once if its team has 32 open.
+- A look whose batch is deleted under it may get 503, and then gets 404 when it's tried again.
 - A call's 200 characters are Unicode code points, counted after bad bytes have become U+FFFD.
 - An empty `after` on `/state` gets 400, since it isn't a filter or a whole number. An N that's too
   large gets 400 even while the batch runs, but another team's batch gets 404 first.

@@ -78,13 +78,9 @@ data Point { after: EntryCount? = none }
 Point is http.Query { null_is_none = false }
 
 fn send_state(caller: Operator, edit out: http.Stream, request: Request, id: Str, point: Point) {
-  batch = find(caller, request, id)
-  if point.after is some(count) {
-    hypervisor = history.hypervisor_after(batch, count)
-    return out.send(http.json(200, giving_way(() => inventory.state_file(hypervisor))))
-  }
+  if point.after is some(count) { return out.send(state_after(caller, request, id, count)) }
 
-  file = batch.reports().state
+  file = find(caller, request, id).reports().state
   attachments.send(
     request,
     database.upload_folder(),
@@ -93,4 +89,11 @@ fn send_state(caller: Operator, edit out: http.Stream, request: Request, id: Str
     "{id}.state.json",
     edit out,
   )
+}
+
+fn state_after(caller: Operator, request: Request, id: Str, count: EntryCount) -> Response {
+  fairness.one_look(caller, () => {
+    hypervisor = history.hypervisor_after(find(caller, request, id), count)
+    http.json(200, giving_way(() => inventory.state_file(hypervisor)))
+  })
 }

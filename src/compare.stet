@@ -4,13 +4,14 @@ import server/http { Request }
 import server/verbs { Verbs }
 import ./access { Operator }
 import ./batch { Summary }
-import ./history
+import ./fairness { giving_way }
+import ./history { History }
 import ./outcomes { Entry, Outcome }
 import ./progress { Wanted }
 import ./state { database }
 
 pub fn add_routes(edit router: http.Router<Text>) {
-  router.read("GET /batches/:id/compare/:other", compare)
+  router.with(fairness.long_look, group => group.read("GET /batches/:id/compare/:other", compare))
 }
 
 // A side is none if its batch is too short to have this entry.
@@ -35,13 +36,20 @@ pub fn compare(
   other: Str,
   wanted: Wanted,
 ) -> Comparison {
-  (left, right) = database.read(
-    request,
-    state => (history.find(state, caller, id), history.find(state, caller, other)),
-  )
+  fairness.one_look(caller, () => {
+    (left, right) = database.read(
+      request,
+      state => (history.find(state, caller, id), history.find(state, caller, other)),
+    )
 
+    comparison(left, right, wanted)
+  })
+}
+
+fn comparison(left: History, right: History, wanted: Wanted) -> Comparison {
   same_state = left.batch.reports().state.sha256 == right.batch.reports().state.sha256
-  (different_entries, numbers) = find_differences(left.outcomes, right.outcomes, wanted)
+  (different_entries, numbers) =
+    giving_way(() => find_differences(left.outcomes, right.outcomes, wanted))
   (left_entries, right_entries) = (left.entries(numbers), right.entries(numbers))
   Comparison {
     left: left.summary,

@@ -1,8 +1,42 @@
 // Keeps one team's long work from holding up the others.
 import cores
 import error
+import server/http
+import server/slots
+import ./access { Operator }
+import ./room { Memory }
+import ./state { database }
 
 // The workers share one core, with each other and with requests. This lets those run during `work`.
 pub fn giving_way<R: Copy + Owned>(work: pure fn() -> R) -> R {
   cores.compute(work) else fail error.unavailable("the work was stopped, or too much is waiting")
+}
+
+// For a route that looks into a batch, which can take as long as running it did.
+pub const long_look = http.Options { time_limit: 30m }
+
+// A request that's waiting holds one of the server's places too, so a team can't have many.
+const open_looks = slots.Limit { name: "open looks", max_per_key: 32 }
+const longest_wait = 30s
+
+// Runs a look into a batch, once its team has no other under way and there's the memory for it.
+pub fn one_look<R: Owned>(caller: Operator, look: fn() -> R fails error.Error) -> R {
+  viewer = access.viewer_for(database.state(), caller)
+  in_line(viewer.team(), room.looks_at_once(Memory.limit()), look)
+}
+
+fn in_line<R>(team: Str, at_once: Int, look: fn() -> R fails error.Error) -> R {
+  slots.try_run(open_looks, team, () => {
+    when_free("look of {team}", 1, () => when_free("looks", at_once, look))
+  }) else fail try_again()
+}
+
+fn when_free<R>(key: Str, places: Int, work: fn() -> R fails error.Error) -> R {
+  slots.run_when_free(key, () => places, longest_wait, work) else fail try_again()
+}
+
+fn try_again() -> error.Error {
+  busy =
+    error.new(429, "too much is being asked about batches at once, so try again", code: "try_again")
+  error.with_retry_after(busy, 1s)
 }

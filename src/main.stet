@@ -10,6 +10,7 @@ import server/http
 import server/members
 import server/private_rows
 import server/saved_state
+import server/slots
 import ./access
 import ./accounts
 import ./batches
@@ -19,6 +20,7 @@ import ./fairness
 import ./hypervisor
 import ./intake
 import ./inventory
+import ./lines
 import ./pages
 import ./progress
 import ./scheduler
@@ -40,6 +42,10 @@ claim before calls.parse(_) inside fairness.giving_way { true }
 claim before hypervisor.Hypervisor.apply(_, _) inside fairness.giving_way { true }
 claim before inventory.state_file(_) inside fairness.giving_way { true }
 claim before inventory.Inventory.new(_) inside fairness.giving_way { true }
+
+// These take memory and time by the size of a batch, so a team gets to do one at a time.
+claim before access.outcomes(_, _, _) inside fairness.one_look { true }
+claim before lines.each_part(_, _, _) inside fairness.one_look { true }
 
 fn add_routes(edit router: http.Router<Text>) {
   accounts.add_routes(edit router)
@@ -74,7 +80,7 @@ fn main() {
 
   // Check the settings first, since opening the data may upgrade it, and that can't be undone.
   http_config.validate(host)
-  with saved_state.Store = database.open(options) {
+  with saved_state.Store = database.open(options), slots.Slots = slots.SlotTable.new() {
     members.add_admin_from_env("ADMIN_NAME", "ADMIN_PASSWORD", database, admin_role)
     cores.each(config.core_count(port), _ => {
       http.serve(host, port, http_config, sign_in, errors, add_routes, store: database.upkeep())

@@ -12,7 +12,7 @@ import ./batches
 import ./compare
 import ./fairness { giving_way }
 import ./filters { Filter }
-import ./history
+import ./history { History }
 import ./hypervisor { host_memory_mib }
 import ./inventory { Inventory }
 import ./outcomes { Entry, Status }
@@ -26,9 +26,12 @@ const style: Literal = embed "assets/style.css"
 pub fn add_routes(edit router: http.Router<Text>) {
   router.read("GET /", front_page)
   router.read("GET /ui", list_page)
-  router.read("GET /ui/batches/:id", batch_page)
-  router.read("GET /ui/batches/:id/state", state_page)
-  router.read("GET /ui/compare", compare_page)
+  router.with(fairness.long_look, group => {
+    group.read("GET /ui/batches/:id", batch_page)
+    group.read("GET /ui/batches/:id/state", state_page)
+    group.read("GET /ui/compare", compare_page)
+  })
+
   router.read("GET /page.js", (_: Anyone) => http.asset("text/javascript", script))
   router.read("GET /style.css", (_: Anyone) => http.asset("text/css", style))
 }
@@ -262,10 +265,15 @@ type EntryNumber = Int where 1 <= it <= max_entries
 data Point is http.Query { before: EntryNumber }
 
 fn state_page(caller: Operator, request: Request, id: Str, point: Point) -> Response {
-  found = database.read(request, state => history.find(state, caller, id))
-  history.require_run(found.batch, point.before)
-  [entry] = found.entries([point.before]) else panic("an entry that has been run can be shown")
-  hypervisor = history.hypervisor_after(found.batch, point.before - 1)
+  fairness.one_look(caller, () => {
+    state_before(database.read(request, state => history.find(state, caller, id)), point.before)
+  })
+}
+
+fn state_before(found: History, number: EntryNumber) -> Response {
+  history.require_run(found.batch, number)
+  [entry] = found.entries([number]) else panic("an entry that has been run can be shown")
+  hypervisor = history.hypervisor_after(found.batch, number - 1)
   row: Html = "<tr><td>{entry.entry}</td>{entry_cells(entry)}</tr>"
   layout(
     200,

@@ -5,13 +5,14 @@ import server/updates
 import server/verbs { Verbs }
 import ./access { Operator }
 import ./batch { EntryCount, Summary }
+import ./fairness
 import ./filters { Filter }
 import ./history
 import ./outcomes { Entry }
 import ./state { database }
 
 pub fn add_routes(edit router: http.Router<Text>) {
-  router.read("GET /batches/:id/entries", list_entries)
+  router.with(fairness.long_look, group => group.read("GET /batches/:id/entries", list_entries))
   router.stream("GET /batches/:id/events", watch)
 }
 
@@ -28,10 +29,12 @@ pub fn list_entries(
   wanted: Wanted,
   filter: Filter,
 ) -> EntryList {
-  found = database.read(request, state => history.find(state, caller, id))
-  page = filters.page_of(found.matches(filter), wanted.after, wanted.limit)
-  entries = found.entries(page.numbers)
-  EntryList { batch: found.summary, entries, matching: page.matching, next: page.next }
+  fairness.one_look(caller, () => {
+    found = database.read(request, state => history.find(state, caller, id))
+    page = filters.page_of(found.matches(filter), wanted.after, wanted.limit)
+    entries = found.entries(page.numbers)
+    EntryList { batch: found.summary, entries, matching: page.matching, next: page.next }
+  })
 }
 
 // Sends a `changed` event at once, and again as the batch moves on. The client then reads the
