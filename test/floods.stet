@@ -3,7 +3,9 @@
 import exec
 import random { Rng }
 import tasks
-import ./support/service { Operator, accepted_ids, count_files, log_in, operator, start, stop }
+import ./support/service {
+  Operator, accepted_ids, count_files, full_hypervisor, log_in, operator, start, stop,
+}
 
 const waves = 4
 
@@ -17,19 +19,6 @@ type Shape =
   | one_long_line     // One turn has to hold it all.
   | large_hypervisor  // It's kept between turns.
   | tiny              // It's all overhead.
-
-fn full_hypervisor() -> Text {
-  var file = ""
-  for machine in 0..1024 {
-    file.add("create_machine {machine.zero_pad(32)} 16\n")
-    for at in 0..16 {
-      file.add("take_snapshot {machine.zero_pad(32)} {at.zero_pad(32)}\n")
-    }
-  }
-
-  for disk in 0..4096 { file.add("create_disk {disk.zero_pad(32)} 1\n") }
-  file
-}
 
 // The largest are nearly the most that this server will read, which is a quarter of its memory.
 fn draw_file(edit rng: Rng, shape: Shape) -> Text {

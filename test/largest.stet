@@ -53,11 +53,35 @@ fn main() {
   comparison = json.parse(ann.call("GET", "/batches/{large}/compare/{large}"))
   if comparison.at("different_entries").int() != 0 { panic("the batch differs from itself") }
 
+  last = ann.entries("/batches/{large}/entries?about=web&status=ok&after={entries - 3}")
+  if last.entries.map(entry => (entry.entry, copy entry.call.trim(), entry.call_cut))
+      != [(entries - 2, "start_machine web", false), (entries, "stop_machine web", true)] {
+    panic("the last entries are wrong")
+  }
+
+  if ann.get("/batches/{large}/state?after={entries}") != ann.get("/batches/{large}/state") {
+    panic("the last state isn't the state file")
+  }
+
+  if not ann.get("/ui/batches/{large}/state?before={entries}").contains("has 512 MiB used") {
+    panic("the state before the last entry is wrong")
+  }
+
   one_line = bo.upload("a ".repeat(upload_bytes / 2))
   bo.wait_for(one_line, batch => batch.stage == "finished")
   if bo.call("GET", "/batches/{one_line}/results")
       != "1\t2\tparse_error\tThere is no such call\n".bytes {
     panic("the longest line's result is wrong")
+  }
+
+  [long] = bo.entries("/batches/{bo.run("x".repeat(upload_bytes))}/entries").entries
+    else panic("it has one entry")
+  if long.call != "x".repeat(200) or not long.call_cut { panic("the longest line's call is wrong") }
+
+  padded = bo.run("create_disk{" ".repeat(upload_bytes / 2)}d {"0".repeat(upload_bytes / 2 - 14)}7")
+  if bo.entries("/batches/{padded}/entries?about=d&status=ok").matching != 1
+      or bo.get("/batches/{padded}/state?after=1") != bo.get("/batches/{padded}/state") {
+    panic("the longest call isn't read back as it was run")
   }
 
   stop(server)

@@ -1,4 +1,5 @@
 // Starts the built server and calls it, for the scripts in test/.
+import error
 import exec
 import io
 import json { Json }
@@ -6,7 +7,7 @@ import settings
 import tasks
 import web
 
-pub data Summary { id: Text, stage: Text, done: Int }
+pub data Summary { id: Text, stage: Text, done: Int, first_failure: Int? }
 pub Summary is Json
 
 // Starts the server, and waits until it says that it's ready. `data` is its folder.
@@ -131,9 +132,48 @@ pub fn Operator.wait_for(self, id: Str, test: fn(Summary) -> Bool) {
   }
 }
 
+// Uploads a batch, waits for it to finish, and returns its id.
+pub fn Operator.run(self, contents: Str) -> Text {
+  id = @upload(contents)
+  @wait_for(id, batch => batch.stage == "finished")
+  id
+}
+
+pub fn Operator.get(self, path: Url) -> Text { @call("GET", path).utf8_lossy() }
+
+// Returns the reply, whatever its status.
+pub fn Operator.try_get(self, path: Url) -> web.Response {
+  sent = @api.send(path, web.Request {
+    headers: [("cookie", @cookie)],
+    credential_headers: web.allow_credential_headers(),
+    timeout: 2m,
+  })
+
+  :response(reply) = sent else fail error.other("there was no reply")
+  reply
+}
+
+pub data Entry { entry: Int, call: Text, call_cut: Bool }
+pub data EntryList is Json { entries: List<Entry>, matching: Int, next: Int? }
+
+pub fn Operator.entries(self, path: Url) -> EntryList { json.decode<EntryList>(@get(path)) }
+
 // Signs someone up, and has the admin put them in the team.
 pub fn operator(name: Str, team: Str) -> Operator {
   (root, joined) = (log_in("root"), enter("/join", name))
   _ = root.call("PUT", "/operators/{name}", :json(json.object().put("team", team).finish()))
   joined
+}
+
+pub fn full_hypervisor() -> Text {
+  var file = ""
+  for machine in 0..1024 {
+    file.add("create_machine {machine.zero_pad(32)} 16\n")
+    for at in 0..16 {
+      file.add("take_snapshot {machine.zero_pad(32)} {at.zero_pad(32)}\n")
+    }
+  }
+
+  for disk in 0..4096 { file.add("create_disk {disk.zero_pad(32)} 1\n") }
+  file
 }
