@@ -106,3 +106,14 @@ pub proof fn one_more(
     step_is_right(lines, at, was, outcome, now)
   }
 }
+
+// A batch's run after `count` entries is the final run of a batch of just those lines.
+pub proof fn later_lines_dont_matter(run: Run, lines: Lines, count: Int) {
+  require 0 <= count <= lines.size
+
+  claim is_run(run, run.mode, lines, count) == is_run(run, run.mode, lines[..count], count)
+
+  prove every at in 0..=count { lines[..count][..at] == lines[..at] }
+  prove every at in 0..count { attempt_of(lines[..count], at) == attempt_of(lines, at) }
+  prove stop_at(run.mode, lines[..count]) == min(stop_at(run.mode, lines), count)
+}

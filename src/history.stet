@@ -2,6 +2,7 @@
 import error
 import ./access { Operator }
 import ./batch { Batch, EntryCount, Summary }
+import ./expected { Lines }
 import ./fairness { giving_way }
 import ./filters { Filter }
 import ./hypervisor { Hypervisor }
@@ -69,6 +70,16 @@ pub fn hypervisor_after(batch: Batch, count: EntryCount) -> Hypervisor {
 }
 
 fn advanced(run: Run, part: [[u8]]) -> Run {
+  // Given a batch's run so far and its next lines, this is its run after those.
+  claim every batch: Lines {
+    every start: Size {
+      if expected.is_run(run, run.mode, batch, start)
+          and batch.slice(start, start + part.size) == some(part) {
+        expected.is_run(result, run.mode, batch, start + part.size)
+      }
+    }
+  }
+
   var next = copy run
   _ = next.advance(part)
   next
