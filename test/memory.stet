@@ -54,6 +54,11 @@ fn a_full_server_still_works() {
   }
 
   expect_all_results(log_in("ann"), first)
+  if ann.entries("/batches/{first}/entries?status=failed&after=999999").matching != entries
+      or ann.get("/batches/{first}/state?after={entries}") != ann.get("/batches/{first}/state") {
+    panic("a look into the first batch is wrong")
+  }
+
   if ann.try_upload(file, key: "first") != :accepted(first) { panic("the repeat wasn't shown") }
 
   for batch in ann.list() { _ = ann.call("DELETE", "/batches/{batch.id}") }
