@@ -63,10 +63,11 @@ memory for its running machines, and holds 1,024 machines, 4,096 disks and 16 sn
 | `PUT /operators/:name` | The admin sets an operator's `team`, or removes it with `null` |
 | `POST /batches?mode=&name=` | Uploads the body. The mode is `stop_on_error` or `continue`. It's safe to repeat with an `Idempotency-Key` |
 | `GET /batches?from=&limit=` | The team's batches, newest first. Pass a reply's `next` as `from` |
-| `GET /batches/:id` | Its counts, and its `stage`: `running` or `finished` |
-| `GET /batches/:id/entries?after=&limit=` | The results so far, as JSON |
+| `GET /batches/:id` | Its counts, its `first_failure` or null, and its `stage`: `running` or `finished` |
+| `GET /batches/:id/entries?after=&limit=&status=&about=` | The results so far, with their calls, as JSON |
 | `GET /batches/:id/events` | A server-sent event named `changed` at once, and whenever there are more entries or it finishes |
 | `GET /batches/:id/upload`, `/results`, `/state` | The three files. The last two get 409 until it has finished |
+| `GET /batches/:id/state?after=N` | The state that entries 1 to N left, in the state file's form. It gets 409 `not_run_yet` until they've been run |
 | `GET /batches/:id/compare/:other?after=&limit=` | How two finished batches' results and final states differ |
 | `DELETE /batches/:id` | Stops the batch, and deletes it with its files |
 
@@ -77,6 +78,26 @@ none, the bytes are run as they are.
 
 A batch may have 60 MiB, 1,000,000 entries and a name of 255 characters. A team can't upload while
 it has 1,000 batches, 1 GiB of files, 100 unfinished batches or 256 MiB of unfinished ones.
+
+## Finding a failure
+
+    curl -b ann.jar "127.0.0.1:8080/batches/$id/entries?status=failed&about=web"
+    curl -b ann.jar "127.0.0.1:8080/batches/$id/state?after=1"
+
+Each entry, here and in a comparison, has its line as `call`. Bytes that aren't UTF-8 show as U+FFFD,
+and `call_cut` is true if the line goes on past the 200 characters that are shown.
+
+`status` is one of the seven, or `failed` for codes 2 to 6. `about` keeps the lines that parse and
+give that name to a machine, a disk or a snapshot, even if they were refused or skipped. An entry has
+to match both, and an empty one counts as none. The reply's `matching` counts all matches so far. Pass
+its `next` as `after` for the following page, until it's null.
+
+A finished batch's page has the same filters, a link to its first failure, and a link on each row to
+the state just before that entry.
+
+Calls are read back from the uploaded file, and an earlier state is found by running its lines again,
+so an answer can take as long as the batch did. A team's requests for those go one at a time. If too
+many are waiting, some get 429 `try_again`.
 
 ## Memory
 
@@ -100,6 +121,8 @@ that's over a quarter of the limit gets 413, since the server won't read it.
 
 The rest of the limit is for requests, for the turns' own work and for accounts, which aren't
 counted. If that runs out while an upload is being saved, its file can stay until the next start.
+Looking into a batch takes up to about 12 MiB, and the server does one for each 64 MiB of the limit
+at a time.
 Lowering the limit can stop accepted batches until some are deleted.
 
 ## What's checked
@@ -119,6 +142,14 @@ Lowering the limit can stop accepted batches until some are deleted.
   upload, turn or deletion changes another batch's rows, and a deletion removes all of its own.
 - The result file's text, made from those rows, has one line of four columns for each entry, in
   order, with its number and its own status. It ends after the last entry, and no sooner.
+
+**Proved** of looking into a batch:
+- Given which entries match, a page has the matches after `after`, each once and in order, with none
+  missing up to its `next`, or up to the end if that's null. There's a `next` only if the page is full
+  and another match follows, and `matching` counts them all.
+- A status filter passes just the outcomes with that status, and `failed` just codes 2 to 6.
+- Running a batch's next lines again takes its run to where the batch was after them. The run after N
+  entries is the final run of a batch of just those N lines, in the same mode.
 
 Each of those steps is proved by itself. The few lines that pass one step's answer to the next,
 through the request, the store and the files, are only tested.
@@ -152,6 +183,13 @@ through the request, the store and the files, are only tested.
   no file.
 - That a batch of slow calls doesn't hold another team to its pace. It's proved that lines are parsed
   and calls are applied only inside the helper that lets other work run meanwhile.
+- Reading lines back from the uploaded file, and so that an entry is shown with its own line and an
+  earlier state is made from the right ones. That includes holding a long line in a shorter form.
+- A call's text, which lines are about a name, the first failure, and that all of those work on data
+  that the earlier program stored.
+- That teams who look into their batches don't hold up another, on the built server with 128M and
+  256M. It's proved that an upload's lines are only read back inside the helper that gives a team one
+  look at a time.
 - That someone in no team is refused before their upload is read.
 - That each route keeps teams apart, and gives no sign of another team's batch, beyond that the server
   is full. The access test reports that it can't judge `/results` and `/events`. The test after it,
