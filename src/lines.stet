@@ -1,4 +1,7 @@
 // Reads a batch's lines back from its uploaded file. The store keeps only those still to be run.
+//
+// server/attachments has no call that reads a file back, so this uses server/blobs, where it keeps
+// them. That module has no docs in this kit, so keep its one use here.
 import error
 import streams
 import tasks
