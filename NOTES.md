@@ -1,7 +1,9 @@
 # Notes
 
 ## Open questions
-None.
+- Should a comment or a blank line that follows a stop-on-error batch's failure be `ok`? The ticket
+  for comments says that it's `ok` in either mode, but SPEC.md and rule 2 say that every entry after
+  the failure is skipped. Rule 2 is kept, so it's `skipped`.
 
 ## What must always hold
 1. My result file has exactly one line for each entry that I uploaded, in my order, even if the
@@ -19,23 +21,30 @@ None.
 8. One team alone can't use up all of the server's room.
 9. A refused upload leaves no batch and no file behind.
 10. The state after N entries is exactly the final state of a batch of just those N lines, in the
-    same mode.
+    same mode and read by the same rules.
 11. An entry is shown with its own line, and following `next` gives every match once, in order.
 12. However hard one team looks into its batches, other teams aren't held up and accepted batches
     still finish.
+13. Adding comments or blank lines to a file that I upload changes no call's status or message, and
+    doesn't change the final state.
+14. Nothing that's written in a comment is ever run.
 
 ## Other rules
 - Each batch starts on an empty hypervisor of its own, so a replay gives the same results.
 - A parse error is a failure, so it stops a stop-on-error batch. After a batch has stopped, a line
   that doesn't parse is skipped, like any other.
-- Every line is an entry, so line N of the results is about line N of the upload. A blank line is a
-  parse error, and there are no comments.
+- Every line is an entry, so line N of the results is about line N of the upload. One with nothing
+  but spaces, tabs or a comment is `ok`, "Nothing to run", unless it's skipped.
+- A batch that was uploaded before there were comments keeps the rules that it was accepted under,
+  even if it hadn't finished. In it a blank line is a parse error, and `#` is part of a word. That goes
+  for its `about` filter and its earlier states too. Upload its file again to get the new rules.
 - Anyone may sign up, and can do nothing until an admin puts them in one team.
 - Turns are equal in size, not in time. Beside a batch that keeps its hypervisor full, another team's
   can run about ten times slower.
 - An empty file has no entries, and finishes with an empty result file. A final LF doesn't add an entry.
 - A CR at the end of a line, and a byte order mark at its start, are ignored. Calls and names are
-  case-sensitive.
+  case-sensitive. A CR anywhere else is an ordinary byte, so it doesn't end a comment, and one that
+  comes before a comment is part of a word.
 - A number out of its range is a parse error. A call with several faults reports the first, and a
   missing machine comes before a missing disk or snapshot.
 - An upload that's too large, in bytes or in entries, gets 413, and none of it is run.
