@@ -1,8 +1,7 @@
 // Starts the built server on data from before entries had calls, and looks into the batch that's
 // there. That program made old_data/, where Ann of team red ran the sample and Bo is in team blue.
-import io
 import json
-import ./support/service { Operator, log_in, start, stop }
+import ./support/service { Operator, log_in, restore, start, stop }
 
 const old_files = embed "old_data/"
 
@@ -64,12 +63,7 @@ fn check_states(ann: Operator, id: Str) {
 }
 
 fn main() {
-  io.make_folders("data/blobs")
-  for (name, bytes) in old_files {
-    (folder, file) = name.cut('/')
-    io.save(if file is some(inner) { "data/blobs/{inner}" } else { "data/{folder}" }, bytes)
-  }
-
+  restore(old_files)
   server = start()
   (ann, bo) = (log_in("ann"), log_in("bo"))
   [batch] = ann.list() else panic("there's one batch")

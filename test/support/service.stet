@@ -34,6 +34,15 @@ pub fn stop(server: exec.Child) {
   if exec.stop(server, :term, 10s) is not :exited(0) { panic("the server didn't stop cleanly") }
 }
 
+// Fills the server's folder with the embedded files of an earlier program's.
+pub fn restore(files: [(Str, [u8])]) {
+  io.make_folders("data/blobs")
+  for (name, bytes) in files {
+    (folder, file) = name.cut('/')
+    io.save(if file is some(inner) { "data/blobs/{inner}" } else { "data/{folder}" }, bytes)
+  }
+}
+
 // Counts the uploads, result files and state files in a server's folder.
 pub fn count_files(data: Path) -> Int {
   io.list_names("{data}/blobs").count(name => not name.starts_with("-"))
