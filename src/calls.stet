@@ -1,5 +1,5 @@
-// The language of a batch file. Each line is one call: its name and then its arguments, with spaces
-// or tabs between them.
+// The language of a batch file. A line may have one call, and then a comment. A call is its name
+// and then its arguments, with spaces or tabs between them.
 
 pub const max_name_bytes = 32
 
@@ -91,7 +91,27 @@ fn without_marks(line: [u8]) -> [u8] {
   unmarked.strip_suffix("\r") else unmarked
 }
 
-// Reads a line that has no LF. It may be any bytes.
+// The rules that a batch's lines are read by. Before there were comments, a blank line was an
+// error.
+pub type Syntax = before_comments | with_comments
+
+// Reads a line that has no LF, and may be any bytes. Returns none if it has nothing to run.
+pub fn Syntax.call_in(self, line: [u8]) -> Call? {
+  if self is :before_comments { return parse(line) }
+  parse(without_comment(line)) catch :blank_line { return none }
+}
+
+// A `#` begins a comment only where it would begin a word.
+fn without_comment(line: [u8]) -> [u8] {
+  first = if line.starts_with(byte_order_mark) { byte_order_mark.size } else { 0 }
+  for at in first..line.size {
+    if line[at] == '#' and (at == first or blanks.has(line[at - 1])) { return line[..at] }
+  }
+
+  line
+}
+
+// Reads a line that has to be just a call.
 pub fn parse(line: [u8]) -> Call {
   var words = Words { rest: without_marks(line) }
   first = words.next() else fail ParseError.blank_line
@@ -139,7 +159,8 @@ const kept_bytes = 1024
 const many_zeros = "0".repeat(max_name_bytes + 1)
 
 // Adds to the start of a line, but leaves out what can't change how the line is shown, whether it
-// parses or what call it is. So a line of any length is held in 2 KiB.
+// parses or what call it is. So a line of any length is held in 2 KiB. A call ends well within
+// that, so the `#` of a comment that follows one is always kept.
 pub fn add_abridged(edit line: List<u8>, more: [u8]) {
   claim line.size <= max(old line.size, 2048)
 

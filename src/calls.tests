@@ -75,6 +75,47 @@ test "whatever follows a call's name is refused, or read as a call that reads ba
   expect parse(call.line()) == call
 }
 
+type Reading = call(Call) | nothing | error(ParseError)
+
+fn reading(line: [u8], syntax: Syntax = :with_comments) -> Reading {
+  found = syntax.call_in(line) catch error { return :error(error) }
+  :call(found else return :nothing)
+}
+
+test "a line of just spaces, tabs or a comment has nothing to run" {
+  body = each("", " \t", "#", "##", "# a note", "#start_machine a", " \t# start_machine a")
+  expect reading("{each("", "\u{FEFF}")}{body}{each("", "\r")}") == :nothing
+}
+
+test "a # that doesn't begin a word is part of one" {
+  expect reading(each("start_machine web#2", "start_machine web#", "start_machine web\r# a"))
+    == :error(:bad_name)
+  expect reading("set_memory web 512# more") == :error(:bad_memory)
+  expect reading(each("start_machine# a", "\u{FEFF}\u{FEFF}# a", " \u{FEFF}# a", "\r#", "\u{A0}#"))
+    == :error(:unknown_call)
+}
+
+test "a comment changes nothing about the line before it, whatever is in it" (noise: List<u8>) {
+  (line, wanted) = each(
+    ("start_machine a", Reading.call(:start_machine("a"))),
+    ("\u{FEFF}set_memory a 64", Reading.call(:set_memory("a", 64))),
+    ("set_memory a", Reading.error(:missing_argument)),
+    ("start_machine a b", Reading.error(:too_many_arguments)),
+    ("start_machine a#2", Reading.error(:bad_name)),
+    ("", Reading.nothing),
+  )
+  words = each("", " 64", "\rstart_machine a", " # a")
+  expect reading(line) == wanted
+  expect reading(concat([line, each(" #", "\t#"), words, noise])) == wanted
+}
+
+test "before there were comments, every line had to be a call" {
+  expect reading(each("", " \t\r"), :before_comments) == :error(:blank_line)
+  expect reading("# a note", :before_comments) == :error(:unknown_call)
+  expect reading("start_machine a # a note", :before_comments) == :error(:too_many_arguments)
+  expect reading("start_machine a", :before_comments) == :call(:start_machine("a"))
+}
+
 test "a line is shown as its first 200 characters, whatever its bytes" (
   pattern: List<u8>,
   repeats: u8,
@@ -104,6 +145,8 @@ table Stretch | text: Str {
   letters     | "a"
   words       | "a "
   returns     | "\r"
+  hashes      | "#"
+  comments    | " #"
 }
 
 // Some are near the lengths at which a name is too long, and at which a line begins to be abridged.
@@ -114,7 +157,10 @@ fn expect_abridged_alike(line: [u8], cut: Size) {
   for chunk in line[..cut].chunks(700) { add_abridged(edit abridged, chunk) }
   abridged.extend(line[cut..])
   expect shown(abridged) == shown(line)
-  expect (some(parse(abridged)) catch _ { none }) == (some(parse(line)) catch _ { none })
+  for syntax in Syntax.all {
+    (short, whole) = (reading(abridged, syntax), reading(line, syntax))
+    expect short == whole or (short is :error(_) and whole is :error(_))
+  }
 }
 
 test "a line means and shows the same when its start is abridged" (
@@ -139,4 +185,14 @@ test "a call that's padded in every way still parses once it's abridged" {
   expect parse(line) == :set_memory("0".repeat(32), 1_048_576)
   expect_abridged_alike(line, line.size)
   expect_abridged_alike("{gap}start_machine {zeros}", gap.size + 14 + zeros.size)
+}
+
+test "a comment is still one once its line is abridged, however late it begins" {
+  (gap, zeros) = (" \t".repeat(each(1, 500, 512, 3000)), "0".repeat(each(0, 34, 3000)))
+  start = each("", "set_memory a", "set_memory{gap}a{gap}{zeros}64")
+  line = "{start}{gap}#{each(" ", "x ").repeat(3000)}start_machine a"
+  expect reading(line) == reading(start)
+  for cut in [start.size + gap.size, start.size + gap.size + 1, line.size - 15, line.size] {
+    expect_abridged_alike(line, cut)
+  }
 }
