@@ -2,6 +2,7 @@
 import error
 import json { Json }
 import server/attachments { File }
+import ./calls { Syntax }
 import ./outcomes { Outcome }
 import ./runner { Mode }
 
@@ -27,7 +28,7 @@ pub fn Tally.done(self) -> Int { @ok + @failed + @skipped }
 pub fn Tally.add(edit self, outcomes: [Outcome]) {
   claim @ok + @failed + @skipped == old @ok + old @failed + old @skipped + outcomes.size
 
-  @ok += outcomes.count(outcome => outcome is :ok)
+  @ok += outcomes.count(outcome => outcome.is_ok())
   @failed += outcomes.count(outcome => outcome.is_failure())
   @skipped += outcomes.count(outcome => outcome is :skipped)
 }
@@ -35,6 +36,7 @@ pub fn Tally.add(edit self, outcomes: [Outcome]) {
 pub data Batch {
   name: BatchName,
   mode: Mode,
+  syntax: Syntax = :before_comments,  // The default is for batches that were stored without one.
   uploaded_at: Moment,
   upload: File,
   repeat_key: Text? = none,  // a hash of the uploader's id and their idempotency key

@@ -111,7 +111,7 @@ fn without_comment(line: [u8]) -> [u8] {
   line
 }
 
-// Reads a line that has to be just a call.
+// Reads a line that has to be just a call. A batch's lines go through `call_in`.
 pub fn parse(line: [u8]) -> Call {
   var words = Words { rest: without_marks(line) }
   first = words.next() else fail ParseError.blank_line

@@ -2,6 +2,7 @@
 // An upload puts a batch on course, and each turn is proved to keep it there.
 import server/private_rows { Private }
 import ./batch { Batch, Piece }
+import ./calls { Syntax }
 import ./expected { Lines }
 import ./outcomes
 import ./runner { Mode, Run }
@@ -9,7 +10,7 @@ import ./state { BatchKey, State }
 import ./uploads
 
 // What an operator asked for. The store doesn't keep all of its lines, so claims take it as given.
-pub data Upload { mode: Mode, lines: Lines }
+pub data Upload { mode: Mode, syntax: Syntax, lines: Lines }
 
 // The lines that wait are the upload's, and the outcomes and the hypervisor are what those before
 // them should give. It doesn't say that no row is missing, which `State.rules` checks.
@@ -37,10 +38,11 @@ spec fn has_right_pieces(state: State, key: BatchKey, upload: Upload) -> Bool {
 
 spec fn has_right_run(state: State, key: BatchKey, upload: Upload) -> Bool {
   batch = contents(state.batches.row(key)) else return true
-  if batch.mode != upload.mode or batch.entries != upload.lines.size { return false }
+  if batch.mode != upload.mode or batch.syntax != upload.syntax { return false }
+  if batch.entries != upload.lines.size { return false }
   if batch.stage is not :running { return true }
   run = contents(state.runs.row(key)) else return done(batch) == 0
-  expected.is_run(run, upload.mode, upload.lines, done(batch))
+  expected.is_run(run, upload.mode, upload.syntax, upload.lines, done(batch))
 }
 
 // Whether these are the right outcomes for the entries that follow the first `start`.
@@ -48,13 +50,17 @@ pub spec fn is_right_piece(upload: Upload, start: Int, piece: Piece) -> Bool {
   end = start + piece.outcomes.size
   0 <= start
     and end <= upload.lines.size
-    and piece.outcomes == expected.outcomes(upload.mode, upload.lines)[start..end]
+    and piece.outcomes == expected.outcomes(upload.mode, upload.syntax, upload.lines)[start..end]
 }
 
 // Whether the file has exactly one line for each of the first `count` entries, with its outcome.
 pub spec fn is_result_file(file: [u8], upload: Upload, count: Int) -> Bool {
   0 <= count <= upload.lines.size
-    and outcomes.reports(file, 1, expected.outcomes(upload.mode, upload.lines)[..count])
+    and outcomes.reports(
+      file,
+      1,
+      expected.outcomes(upload.mode, upload.syntax, upload.lines)[..count],
+    )
 }
 
 pub proof fn result_file_grows(file: [u8], upload: Upload, count: Int, piece: Piece, more: [u8]) {
@@ -63,7 +69,7 @@ pub proof fn result_file_grows(file: [u8], upload: Upload, count: Int, piece: Pi
 
   claim is_result_file(file + more, upload, count + piece.outcomes.size)
 
-  all = expected.outcomes(upload.mode, upload.lines)
+  all = expected.outcomes(upload.mode, upload.syntax, upload.lines)
   outcomes.reports_join(file, 1, all[..count], more, piece.outcomes)
 }
 

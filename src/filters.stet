@@ -1,6 +1,6 @@
 // Chooses which of a batch's entries are listed, and cuts them into pages.
 import server/http
-import ./calls
+import ./calls { Syntax }
 import ./outcomes { Outcome, Status }
 
 pub const any_failure = "failed"
@@ -22,9 +22,9 @@ pub fn has_status(outcome: Outcome, wanted: WantedStatus) -> Bool {
   if wanted == any_failure { outcome.is_failure() } else { outcome.status().name == wanted }
 }
 
-pub fn is_about(line: [u8], name: Str) -> Bool {
-  call = calls.parse(line) catch _ { return false }
-  call.has_name(name)
+pub fn is_about(syntax: Syntax, line: [u8], name: Str) -> Bool {
+  found = syntax.call_in(line) catch _ { return false }
+  found is some(call) and call.has_name(name)
 }
 
 // `numbers` are the page's entries, and `matching` counts those of every page.

@@ -45,7 +45,8 @@ pub fn History.matches(self, filter: Filter) -> List<Bool> {
 
   name = filter.about else return matches
   lines.each_part(@batch.upload, matches.size, (done, part) => {
-    for at, is_about in giving_way(() => part.map(line => filters.is_about(line, name))) {
+    are_about = giving_way(() => part.map(line => filters.is_about(@batch.syntax, line, name)))
+    for at, is_about in are_about {
       if not is_about { matches[done + at] = false }
     }
   })
@@ -64,7 +65,7 @@ pub fn require_run(batch: Batch, count: EntryCount) {
 // Only a batch's last state is saved, so this runs its first `count` entries again.
 pub fn hypervisor_after(batch: Batch, count: EntryCount) -> Hypervisor {
   require_run(batch, count)
-  var run = Run(batch.mode)
+  var run = Run(batch.mode, batch.syntax)
   lines.each_part(batch.upload, count, (_, part) => run = giving_way(() => advanced(run, part)))
   run.hypervisor
 }
@@ -73,9 +74,9 @@ fn advanced(run: Run, part: [[u8]]) -> Run {
   // Given a batch's run so far and its next lines, this is its run after those.
   claim every batch: Lines {
     every start: Size {
-      if expected.is_run(run, run.mode, batch, start)
+      if expected.is_run(run, run.mode, run.syntax, batch, start)
           and batch.slice(start, start + part.size) == some(part) {
-        expected.is_run(result, run.mode, batch, start + part.size)
+        expected.is_run(result, run.mode, run.syntax, batch, start + part.size)
       }
     }
   }

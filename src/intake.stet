@@ -73,6 +73,7 @@ fn upload(caller: Operator, request: Request, new: NewBatch, body: http.Body) ->
       batch = Batch {
         name: new.name,
         mode: new.mode,
+        syntax: :with_comments,
         uploaded_at: tx.now,
         upload: files[0],
         repeat_key,
@@ -103,6 +104,7 @@ fn add_batch(edit state: State, key: BatchKey, batch: Batch, contents: [u8], lay
 
   claim every upload: Upload {
     if upload.mode == batch.mode
+        and upload.syntax == batch.syntax
         and upload.lines == uploads.lines_of(contents)
         and uploads.is_layout_of(contents, layout)
         and course.is_unused(old state, key) {

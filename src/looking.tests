@@ -250,6 +250,9 @@ table Step | line: Str              | about: Str? {
   restore  | "restore_snapshot a s" | "a"
   disk     | "create_disk d 1"      | "d"
   blank    | ""                     | none
+  comment  | "# stop_machine a"     | none
+  noted    | "create_disk e 1 # a"  | "e"
+  unparsed | "create_disk e#a 1"    | none
 }
 
 type Padding = nothing | some_turn | several_turns

@@ -39,6 +39,7 @@ claim never uses private_rows.read_as except [
 // requests while they run.
 claim before uploads.lay_out(_, _) inside http.Request.compute { true }
 claim before calls.parse(_) inside fairness.giving_way { true }
+claim before calls.Syntax.call_in(_, _) inside fairness.giving_way { true }
 claim before hypervisor.Hypervisor.apply(_, _) inside fairness.giving_way { true }
 claim before inventory.state_file(_) inside fairness.giving_way { true }
 claim before inventory.Inventory.new(_) inside fairness.giving_way { true }

@@ -4,7 +4,9 @@ import ./calls { ParseError }
 import ./hypervisor { Refusal }
 import ./uploads { lines_of }
 
-pub type Outcome = ok | skipped | parse_error(ParseError) | refused(Refusal)
+pub type Outcome = ok | skipped | parse_error(ParseError) | refused(Refusal) | nothing_to_run
+
+pub fn Outcome.is_ok(self) -> Bool { self is :ok | :nothing_to_run }
 
 pub fn Outcome.is_failure(self) -> Bool { self is :parse_error(_) | :refused(_) }
 
@@ -38,13 +40,13 @@ table explain(refusal: Refusal) -> (Status, Str) {
 }
 
 pub fn Outcome.status(self) -> Status {
-  claim (result.code == 0 and result.name == "ok") == (self is :ok)
+  claim (result.code == 0 and result.name == "ok") == (self is :ok | :nothing_to_run)
   claim (result.code == 1 and result.name == "skipped") == (self is :skipped)
   claim (result.code == 2 and result.name == "parse_error") == (self is :parse_error(_))
   claim (result.code >= 3) == (self is :refused(_))
 
   match self {
-    :ok => :ok
+    :ok | :nothing_to_run => :ok
     :skipped => :skipped
     :parse_error(_) => :parse_error
     :refused(refusal) => explain(refusal).0
@@ -55,6 +57,7 @@ pub fn Outcome.status(self) -> Status {
 pub fn Outcome.message(self) -> Str {
   match self {
     :ok => "Done"
+    :nothing_to_run => "Nothing to run"
     :skipped => "An earlier entry failed"
     :parse_error(error) => error.message
     :refused(refusal) => explain(refusal).1

@@ -6,6 +6,8 @@ test "a result line has the entry's number, its status code, its status and a me
       + "12\t1\tskipped\tAn earlier entry failed\n"
 }
 
+expect result_lines(1, [:nothing_to_run]) == "1\t0\tok\tNothing to run\n"
+
 test "each kind of refusal has the code that the README gives" {
   codes = Refusal.all.map(refusal => Outcome.refused(refusal).status().code)
   expect codes == [3, 3, 3, 4, 4, 4, 5, 5, 5, 5, 5, 6, 6, 6, 6]

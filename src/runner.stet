@@ -2,7 +2,7 @@
 import json { Json }
 import server/http
 import server/store
-import ./calls
+import ./calls { Syntax }
 import ./expected { Lines }
 import ./hypervisor { Hypervisor, allows, has_effect, is_reason }
 import ./outcomes { Outcome }
@@ -14,6 +14,7 @@ pub Mode is http.Query { continue_on_error as "continue" }
 // All that one piece of a batch leaves for the next.
 pub type Run {
   pub readonly mode: Mode,
+  pub readonly syntax: Syntax = :before_comments,  // The default is for runs stored without one.
   pub readonly hypervisor: Hypervisor = Hypervisor(),
   pub readonly is_stopped: Bool = false,
 }
@@ -21,43 +22,45 @@ pub type Run {
 
 pub Run is store.Row
 
-pub fn Run.new(mode: Mode) -> Run {
-  claim every batch: Lines { expected.is_run(result, mode, batch, 0) }
+pub fn Run.new(mode: Mode, syntax: Syntax) -> Run {
+  claim every batch: Lines { expected.is_run(result, mode, syntax, batch, 0) }
 
-  Run { mode }
+  Run { mode, syntax }
 }
 
-fn attempt(edit hypervisor: Hypervisor, line: [u8]) -> Outcome {
+fn attempt(syntax: Syntax, edit hypervisor: Hypervisor, line: [u8]) -> Outcome {
   claim never panics
   claim terminates
   claim result is not :skipped
-  claim (result is :parse_error(_)) == not parses(line)
+  claim (result is :parse_error(_)) == not parses(syntax, line)
+  claim (result is :nothing_to_run) == (syntax.call_in(line) returns none)
   claim if result is not :ok { identical(hypervisor, old hypervisor) }
 
-  // A line that parses is ok exactly if its call is allowed, and then that call has been applied.
-  claim if calls.parse(line) returns call {
+  // A line with a call is ok exactly if that's allowed, and then the call has been applied.
+  claim if syntax.call_in(line) returns some(call) {
     (result is :ok) == allows(old hypervisor, call)
       and (result is not :ok or has_effect(call, old hypervisor, hypervisor))
   }
 
-  claim if calls.parse(line) returns call {
+  claim if syntax.call_in(line) returns some(call) {
     if result is :refused(reason) { is_reason(reason, old hypervisor, call) }
   }
 
-  call = calls.parse(line) catch error { return :parse_error(error) }
+  found = syntax.call_in(line) catch error { return :parse_error(error) }
+  call = found else return :nothing_to_run
   hypervisor.apply(call) catch refusal { return :refused(refusal) }
   :ok
 }
 
 fn Run.step(edit self, line: [u8]) -> Outcome {
   if @is_stopped { return :skipped }
-  outcome = attempt(edit @hypervisor, line)
+  outcome = attempt(@syntax, edit @hypervisor, line)
   @is_stopped = @mode is :stop_on_error and outcome.is_failure()
   outcome
 }
 
 pub fn Run.advance(edit self, lines: [[u8]]) -> List<Outcome> {
-  claim result.size == lines.size and @mode == old @mode
+  claim result.size == lines.size and @mode == old @mode and @syntax == old @syntax
 
   // An entry is skipped exactly if the mode is stop-on-error and an earlier entry failed.
   claim every at, outcome in result { (outcome is :skipped) == stops(old self, result[..at]) }
@@ -65,15 +68,19 @@ pub fn Run.advance(edit self, lines: [[u8]]) -> List<Outcome> {
 
   // Any other gets what its own line gives, after all of the lines before it.
   claim every at, outcome in result {
-    outcome is :skipped or outcome == attempted(replay(old @hypervisor, lines[..at]), lines[at]).0
+    outcome is :skipped
+      or outcome == attempted(@syntax, replay(@syntax, old @hypervisor, lines[..at]), lines[at]).0
   }
 
   // The final state is that of the entries before the one that stopped the run, or of them all.
   claim if old @is_stopped { identical(@hypervisor, old @hypervisor) }
-  claim if not @is_stopped { identical(@hypervisor, replay(old @hypervisor, lines)) }
+  claim if not @is_stopped {
+    identical(@hypervisor, replay(@syntax, old @hypervisor, lines))
+  }
+
   claim every at, outcome in result {
     if @mode is :stop_on_error and is_error(outcome) {
-      identical(@hypervisor, replay(old @hypervisor, lines[..at]))
+      identical(@hypervisor, replay(@syntax, old @hypervisor, lines[..at]))
     }
   }
 
@@ -86,10 +93,10 @@ pub fn Run.advance(edit self, lines: [[u8]]) -> List<Outcome> {
 
   var outcomes = List<Outcome>()
   for done, line in lines {
-    invariant outcomes.size == done and @mode == old @mode
+    invariant outcomes.size == done and @mode == old @mode and @syntax == old @syntax
     invariant @is_stopped == stops(old self, outcomes)
     invariant if not @is_stopped {
-      identical(@hypervisor, replay(old @hypervisor, lines[..done]))
+      identical(@hypervisor, replay(@syntax, old @hypervisor, lines[..done]))
     }
 
     invariant every batch: Lines {
@@ -124,27 +131,27 @@ pub fn Run.advance(edit self, lines: [[u8]]) -> List<Outcome> {
 
 // The rest is only for claims.
 
-fn parses(line: [u8]) -> Bool {
-  _ = calls.parse(line) catch _ { return false }
+fn parses(syntax: Syntax, line: [u8]) -> Bool {
+  _ = syntax.call_in(line) catch _ { return false }
   true
 }
 
-pub fn attempted(take hypervisor: Hypervisor, line: [u8]) -> (Outcome, Hypervisor) {
+pub fn attempted(syntax: Syntax, take hypervisor: Hypervisor, line: [u8]) -> (Outcome, Hypervisor) {
   claim never panics
   claim terminates
 
   var after = hypervisor
-  outcome = attempt(edit after, line)
+  outcome = attempt(syntax, edit after, line)
   (outcome, after)
 }
 
 // The state after attempting each line in turn, whatever happens.
-pub spec fn replay(start: Hypervisor, lines: [[u8]]) -> Hypervisor {
+pub spec fn replay(syntax: Syntax, start: Hypervisor, lines: [[u8]]) -> Hypervisor {
   last = lines.last() else return start
-  attempted(replay(start, lines[..lines.size - 1]), last).1
+  attempted(syntax, replay(syntax, start, lines[..lines.size - 1]), last).1
 }
 
-spec fn is_error(outcome: Outcome) -> Bool { outcome is not :ok | :skipped }
+pub spec fn is_error(outcome: Outcome) -> Bool { outcome is not :ok | :nothing_to_run | :skipped }
 
 // Whether a run has stopped once its next entries have had these outcomes.
 spec fn stops(run: Run, outcomes: [Outcome]) -> Bool {

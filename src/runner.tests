@@ -1,5 +1,5 @@
 fn run_all(mode: Mode, lines: [Str]) -> (List<Outcome>, Hypervisor) {
-  var run = Run(mode)
+  var run = Run(mode, :with_comments)
   outcomes = run.advance(lines.map(line => line.bytes))
   (outcomes, run.hypervisor)
 }
@@ -24,6 +24,13 @@ test "continue attempts every entry" {
   expect hypervisor.used_mib == 64
 }
 
+test "a line with nothing to run is ok, unless its batch has already stopped" {
+  lines: List<Str> = ["", "# a note", "start_machine a", "", "# a note"]
+  start: List<Outcome> = [:nothing_to_run, :nothing_to_run, :refused(:no_such_machine)]
+  expect run_all(:continue_on_error, lines).0 == start + [:nothing_to_run, :nothing_to_run]
+  expect run_all(:stop_on_error, lines).0 == start + [:skipped, :skipped]
+}
+
 // With so few lines to choose from, many of a generated batch's calls succeed.
 table Sample | line: Str {
   create_a   | "create_machine a 600000"
@@ -39,6 +46,7 @@ table Sample | line: Str {
   snapshot   | "take_snapshot a s"
   restore    | "restore_snapshot a s"
   malformed  | "create_machine c 64 oops"
+  comment    | "# delete_machine a"
 }
 
 test "the entries that succeeded reach the same state by themselves" (
@@ -61,7 +69,7 @@ test "it makes no difference where a batch is cut into pieces" (
   first: List<Sample>,
   second: List<Sample>,
 ) {
-  var run = Run(mode)
+  var run = Run(mode, :with_comments)
   early = run.advance(first.map(sample => sample.line.bytes))
   late = run.advance(second.map(sample => sample.line.bytes))
   expect (early + late, run.hypervisor)

@@ -59,6 +59,8 @@ table Step | line: Str {
   resize   | "set_memory a 32"
   restore  | "restore_snapshot a s"
   blank    | ""
+  comment  | "# create_disk d 1"
+  unparsed | "nonsense"
 }
 
 type Steps = List<Step> where it.size <= 8
@@ -70,7 +72,7 @@ test "the server's two files are those of one run in memory, wherever the power 
   tenths_before_loss: u8,
 ) {
   lines = ["create_machine a 128"].list() + steps.map(step => step.line)
-  var run = Run(if stops_on_error { :stop_on_error } else { :continue_on_error })
+  var run = Run(if stops_on_error { :stop_on_error } else { :continue_on_error }, :with_comments)
   results = outcomes.result_lines(1, run.advance(lines.map(line => line.bytes)))
 
   with_server(() => {
@@ -111,21 +113,21 @@ test "batches that run at the same time each have their own hypervisor" {
 test "every line is an entry, however long it is and however the file ends" {
   with_server(() => {
     ann = operator("ann", "red")
-    cases: List<(Text, Int)> = [
-      ("", 0),
-      ("\n", 1),
-      ("a", 1),
-      ("a\r\n\r\nb\r\n", 3),
-      ("{"a".repeat(200_000)}\nb", 2),
-      ("{"a".repeat(65_534)}\n\n\n", 3),
-      ("{"a".repeat(65_535)}\n", 1),
-      ("{"a".repeat(65_536)}\n\n", 2),
+    cases: List<(Text, Int, Int)> = [
+      ("", 0, 0),
+      ("\n", 1, 1),
+      ("a", 1, 0),
+      ("a\r\n\r\nb\r\n", 3, 1),
+      ("{"a".repeat(200_000)}\nb", 2, 0),
+      ("{"a".repeat(65_534)}\n\n\n", 3, 2),
+      ("{"a".repeat(65_535)}\n", 1, 0),
+      ("{"a".repeat(65_536)}\n\n", 2, 1),
     ]
-    for (contents, entries) in cases {
+    for (contents, entries, blank) in cases {
       path = upload(ann, "continue", contents)
       summary = finished(ann, path)
       expect ann.get("{path}/results").body.count("\n") == entries
-      expect summary.int_at("entries") == entries and tally(summary) == [0, entries, 0]
+      expect summary.int_at("entries") == entries and tally(summary) == [blank, entries - blank, 0]
     }
   })
 }

@@ -226,7 +226,7 @@ fn agrees_with_mode(batch: Batch, outcomes: [Outcome]) -> Bool {
   var has_failed = batch.tally.failed > 0
   for outcome in outcomes {
     if (outcome is :skipped) != (has_failed and batch.mode is :stop_on_error) { return false }
-    if outcome is not :ok { has_failed = true }
+    if not outcome.is_ok() { has_failed = true }
   }
 
   true
@@ -237,7 +237,7 @@ fn counts_next_piece(state: State, key: BatchKey, counted: Tally) -> Bool {
   tally = open(state.batches.get(key) else return false).tally
   stored = state.pieces.get((key.0, key.1, counted.done() + 1)) else return false
   outcomes = open(stored).outcomes
-  tally.ok - counted.ok == outcomes.count(outcome => outcome is :ok)
+  tally.ok - counted.ok == outcomes.count(outcome => outcome.is_ok())
     and tally.skipped - counted.skipped == outcomes.count(outcome => outcome is :skipped)
     and tally.done() - counted.done() == outcomes.size
 }

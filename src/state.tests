@@ -11,6 +11,7 @@ fn new_batch(entries: EntryCount = 0) -> Batch {
   Batch {
     name: "",
     mode: :stop_on_error,
+    syntax: :with_comments,
     uploaded_at: Moment.epoch(),
     upload: attachments.fake_file("a\n"),
     entries,
@@ -35,7 +36,7 @@ fn running() -> State {
   state.teams.put("bo", "blue")
   state.batches.put(red_key, Private("red", Batch { ..new_batch(3), tally: Tally { ok: 1 } }))
   state.pieces.put(("red", "1", 1), piece([:ok]))
-  state.runs.put(red_key, Private("red", Run(:stop_on_error)))
+  state.runs.put(red_key, Private("red", Run(:stop_on_error, :with_comments)))
   state.inputs.put(("red", "1", 2), input("b\nc\n"))
   state
 }
@@ -108,14 +109,14 @@ test "only a worker edits a batch, and it can't add or delete one" {
 
 test "a row belongs to the team in its key" {
   rule = "a row belongs to the team in its key"
-  run = Private("blue", Run(:stop_on_error))
+  run = Private("blue", Run(:stop_on_error, :with_comments))
   expect verdict(worker, running(), state => state.runs.put(red_key, run)) == rule
   expect verdict("bo", running(), state => state.add_empty("blue", "blue")) == allowed
   expect verdict("bo", running(), state => state.add_empty("blue", "red")) == rule
 }
 
 test "a worker can't change what was uploaded" {
-  field = each(0..6)
+  field = each(0..7)
   expect "only a batch's stage and counts change" == verdict(worker, running(), state => {
     state.edit_batch(batch => match field {
       0 => batch.mode = :continue_on_error
@@ -123,6 +124,7 @@ test "a worker can't change what was uploaded" {
       2 => batch.upload = attachments.fake_file("b\n")
       3 => batch.entries = 1
       4 => batch.repeat_key = "k"
+      5 => batch.syntax = :before_comments
       else => batch.uploaded_at += 1s
     })
   })
@@ -177,10 +179,11 @@ test "a batch's outcomes never change" {
 }
 
 // One outcome of each kind.
-type Kind = ok | skipped | unparsed | refused
+type Kind = ok | empty | skipped | unparsed | refused
 
 table outcome_of(kind: Kind) -> Outcome {
   :ok       => :ok
+  :empty    => :nothing_to_run
   :skipped  => :skipped
   :unparsed => :parse_error(:blank_line)
   :refused  => :refused(:no_such_disk)
@@ -257,7 +260,7 @@ test "an upload's lines wait unchanged until each has an outcome" {
 
 test "a running batch's hypervisor changes only as entries are run" {
   rule = "a running batch's hypervisor changes only as entries are run"
-  var run = Run(:stop_on_error)
+  var run = Run(:stop_on_error, :with_comments)
   _ = run.advance(["create_disk d 1".bytes])
   expect allowed == verdict(worker, running(), state => {
     state.take_turn()

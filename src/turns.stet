@@ -50,11 +50,11 @@ fn Turn.save(self, edit state: State, take next: Batch) -> Bool {
 fn Turn.load_run(self, saved: State) -> Run {
   claim every upload: Upload {
     if @is_running_in(saved) and is_on_course(saved, @key, upload) {
-      expected.is_run(result, upload.mode, upload.lines, course.done(@batch))
+      expected.is_run(result, upload.mode, upload.syntax, upload.lines, course.done(@batch))
     }
   }
 
-  @viewer.open(saved.runs.get(@key) else return Run(@batch.mode))
+  @viewer.open(saved.runs.get(@key) else return Run(@batch.mode, @batch.syntax))
 }
 
 fn Turn.run_entries(self, saved: State) {
@@ -202,5 +202,5 @@ spec fn Turn.is_running_in(self, state: State) -> Bool {
 spec fn Turn.is_next(self, upload: Upload, piece: Piece, run: Run) -> Bool {
   start = course.done(@batch)
   course.is_right_piece(upload, start, piece)
-    and expected.is_run(run, upload.mode, upload.lines, start + piece.outcomes.size)
+    and expected.is_run(run, upload.mode, upload.syntax, upload.lines, start + piece.outcomes.size)
 }

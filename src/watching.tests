@@ -147,7 +147,7 @@ test "each list's pages have all of its rows, and none of them is empty" {
       finished(ann, upload(ann, "continue", contents)).text_at("id")
     })
 
-    entries = rows_by_page(ann, "/ui/batches/{ids[1]}", "Next entries", "The line is blank")
+    entries = rows_by_page(ann, "/ui/batches/{ids[1]}", "Next entries", "Nothing to run")
     expect_full_pages(entries, rows, 100)
 
     comparison = "/ui/compare?left={ids[0]}&right={ids[1]}"

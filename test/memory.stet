@@ -54,7 +54,7 @@ fn a_full_server_still_works() {
   }
 
   expect_all_results(log_in("ann"), first)
-  if ann.entries("/batches/{first}/entries?status=failed&after=999999").matching != entries
+  if ann.entries("/batches/{first}/entries?status=ok&after=999999").matching != entries
       or ann.get("/batches/{first}/state?after={entries}") != ann.get("/batches/{first}/state") {
     panic("a look into the first batch is wrong")
   }
