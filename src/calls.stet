@@ -103,6 +103,10 @@ pub fn Syntax.call_in(self, line: [u8]) -> Call? {
 
 // A `#` begins a comment only where it would begin a word.
 fn without_comment(line: [u8]) -> [u8] {
+  claim result.size <= line.size and result == line[..result.size]
+  claim result.size == line.size or begins_comment(line, result.size)
+  claim every at in 0..result.size { not begins_comment(line, at) }
+
   first = if line.starts_with(byte_order_mark) { byte_order_mark.size } else { 0 }
   for at in first..line.size {
     if line[at] == '#' and (at == first or blanks.has(line[at - 1])) { return line[..at] }
@@ -173,4 +177,32 @@ pub fn add_abridged(edit line: List<u8>, more: [u8]) {
 fn is_padding(byte: u8, after: [u8]) -> Bool {
   if byte == '0' { return after.ends_with(many_zeros) }
   blanks.has(byte) and after.last() is some(last) and blanks.has(last)
+}
+
+// The rest is only for claims and tests.
+
+pub type Reading = call(Call) | nothing | error(ParseError)
+
+pub fn reading(line: [u8], syntax: Syntax = :with_comments) -> Reading {
+  found = syntax.call_in(line) catch error { return :error(error) }
+  :call(found else return :nothing)
+}
+
+spec fn begins_comment(line: [u8], at: Int) -> Bool {
+  0 <= at < line.size
+    and line[at] == '#'
+    and (at == 0 or line[..at] == [0xEF, 0xBB, 0xBF] or line[at - 1] is ' ' | '\t')
+}
+
+// Nothing in a comment is run: its line means just what it would if it ended before the `#`.
+pub proof fn comment_is_ignored(line: [u8], at: Int) {
+  require begins_comment(line, at)
+
+  claim reading(line) == reading(line[..at])
+}
+
+pub proof fn blanks_have_nothing_to_run(line: [u8]) {
+  require every byte in line { byte is ' ' | '\t' }
+
+  claim reading(line) == :nothing
 }

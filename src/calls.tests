@@ -75,13 +75,6 @@ test "whatever follows a call's name is refused, or read as a call that reads ba
   expect parse(call.line()) == call
 }
 
-type Reading = call(Call) | nothing | error(ParseError)
-
-fn reading(line: [u8], syntax: Syntax = :with_comments) -> Reading {
-  found = syntax.call_in(line) catch error { return :error(error) }
-  :call(found else return :nothing)
-}
-
 test "a line of just spaces, tabs or a comment has nothing to run" {
   body = each("", " \t", "#", "##", "# a note", "#start_machine a", " \t# start_machine a")
   expect reading("{each("", "\u{FEFF}")}{body}{each("", "\r")}") == :nothing

@@ -75,3 +75,26 @@ test "it makes no difference where a batch is cut into pieces" (
   expect (early + late, run.hypervisor)
     == run_all(mode, (first + second).map(sample => sample.line))
 }
+
+test "adding comments and blank lines changes no call's outcome, and not the final state" (
+  mode: Mode,
+  samples: List<(Sample, u8)>,
+) {
+  above: List<List<Str>> = [
+    [],
+    [""],
+    [" \t\r", "# create_machine a 16"],
+    ["\u{FEFF}#stop_machine a"],
+  ]
+  behind: List<Str> = ["", " #", "\t# a 64\r", "  #\rdelete_machine a"]
+  var lines = List<Text>(), places = List<Int>()
+  for (sample, choice) in samples {
+    for line in above[choice % 4] { lines.push(line) }
+    places.push(lines.size)
+    lines.push(sample.line + behind[choice / 4 % 4])
+  }
+
+  (outcomes, hypervisor) = run_all(mode, lines.map(line => line[..]))
+  expect (places.map(at => outcomes[at]), hypervisor)
+    == run_all(mode, samples.map(((sample, _)) => sample.line))
+}
