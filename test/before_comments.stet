@@ -60,5 +60,12 @@ fn main() {
   check_batch(ann, continued, continued_results, just_web(is_running: true))
   check_batch(ann, stopped, stopped_results, just_web(is_running: false))
   check_batch(ann, resumed, continued_results, just_web(is_running: true))
+
+  again = ann.run(file)
+  if ann.summary(again).first_failure is not none
+      or ann.entries("/batches/{again}/entries?about=db").matching != 1 {
+    panic("a new upload of the same file didn't get the new rules")
+  }
+
   stop(server)
 }

@@ -2,7 +2,7 @@
 // small batch has to finish first, and the large one's results have to be exactly right.
 import exec
 import json
-import ./support/service { operator, start, stop }
+import ./support/service { Operator, operator, start, stop }
 
 const entries = 1_000_000
 const upload_bytes = 60 << 20
@@ -33,6 +33,31 @@ fn largest_batch() -> (Text, Text) {
 
   upload.add(" ".repeat(upload_bytes - upload.size))
   (upload, results)
+}
+
+fn blank_lines_count_as_entries(by: Operator) {
+  id = by.run("\n".repeat(entries))
+  if json.parse(by.get("/batches/{id}")).at("tally").at("ok").int() != entries
+      or by.get("/batches/{id}/results").count("\t0\tok\tNothing to run\n") != entries
+      or by.get("/batches/{id}/state") != `{"used_memory_mib":0,"machines":[],"disks":[]}` + "\n" {
+    panic("a blank line did something")
+  }
+
+  if by.try_upload("\n".repeat(entries + 1)) != :refused("413 too_many_entries") {
+    panic("too many blank lines weren't refused")
+  }
+}
+
+// Its `#` is far from both ends of the line, so it has to survive being read back.
+fn the_longest_comment_is_never_run(by: Operator) {
+  call = "create_disk d 7".pad_end(upload_bytes / 2)
+  id = by.run(call + "#" + "delete_disk d".pad_start(upload_bytes / 2 - 1, fill: 'x'))
+  state = by.get("/batches/{id}/state")
+  if not state.contains(`{"name":"d","size_gib":7}`)
+      or by.get("/batches/{id}/state?after=1") != state
+      or by.entries("/batches/{id}/entries?about=d&status=ok").matching != 1 {
+    panic("the longest comment changed its call")
+  }
 }
 
 fn main() {
@@ -84,5 +109,7 @@ fn main() {
     panic("the longest call isn't read back as it was run")
   }
 
+  blank_lines_count_as_entries(ann)
+  the_longest_comment_is_never_run(ann)
   stop(server)
 }
