@@ -107,9 +107,10 @@ fn without_comment(line: [u8]) -> [u8] {
   claim result.size == line.size or begins_comment(line, result.size)
   claim every at in 0..result.size { not begins_comment(line, at) }
 
-  first = if line.starts_with(byte_order_mark) { byte_order_mark.size } else { 0 }
-  for at in first..line.size {
-    if line[at] == '#' and (at == first or blanks.has(line[at - 1])) { return line[..at] }
+  first_hash = line.find('#') else return line
+  start = if line.starts_with(byte_order_mark) { byte_order_mark.size } else { 0 }
+  for at in first_hash..line.size {
+    if line[at] == '#' and (at == start or blanks.has(line[at - 1])) { return line[..at] }
   }
 
   line
