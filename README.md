@@ -55,6 +55,22 @@ memory for its running machines, and holds 1,024 machines, 4,096 disks and 16 sn
 | `restore_snapshot MACHINE NAME` | Brings those back, and leaves its disks as they are |
 | `delete_snapshot MACHINE NAME` | Deletes the snapshot |
 
+A `#` that's first on its line, or follows a space or a tab, begins a comment, which runs to the end
+of the line. Any other `#` is part of its word, so `web#2` is a bad name.
+
+    # Roll-out of web
+
+    create_machine web 512 # small for now
+    # create_machine db 512
+    start_machine web
+
+A line with nothing but spaces, tabs or a comment is still an entry, so entry numbers match your
+editor's. It's `ok`, with the message "Nothing to run". But once a failure has stopped a batch, it's
+`skipped` like any other.
+
+A batch that was uploaded before there were comments keeps its old rules, and its results. An earlier
+version of the server refuses the data once this one has saved a batch.
+
 ## Routes
 
 | Route | What it does |
@@ -84,13 +100,13 @@ it has 1,000 batches, 1 GiB of files, 100 unfinished batches or 256 MiB of unfin
     curl -b ann.jar "127.0.0.1:8080/batches/$id/entries?status=failed&about=web"
     curl -b ann.jar "127.0.0.1:8080/batches/$id/state?after=1"
 
-Each entry, here and in a comparison, has its line as `call`. Bytes that aren't UTF-8 show as U+FFFD,
-and `call_cut` is true if the line goes on past the 200 characters that are shown.
+Each entry, here and in a comparison, has its line as `call`, with any comment. Bytes that aren't
+UTF-8 show as U+FFFD, and `call_cut` is true if the line goes on past the 200 characters that are shown.
 
 `status` is one of the seven, or `failed` for codes 2 to 6. `about` keeps the lines that parse and
-give that name to a machine, a disk or a snapshot, even if they were refused or skipped. An entry has
-to match both, and an empty one counts as none. The reply's `matching` counts all matches so far. Pass
-its `next` as `after` for the following page, until it's null.
+give that name to a machine, a disk or a snapshot, even if they were refused or skipped. Words in a
+comment don't count. An entry has to match both, and an empty one counts as none. The reply's
+`matching` counts all matches so far. Pass its `next` as `after` for the following page, until it's null.
 
 A finished batch's page has the same filters, a link to its first failure, and a link on each row to
 the state just before that entry.
@@ -132,9 +148,9 @@ Lowering the limit can stop accepted batches until some are deleted.
 - Each line gets one outcome, in order. It's skipped exactly if the mode is stop-on-error and an
   earlier entry failed. Otherwise it's attempted, on the state that the lines before it left.
 - A batch that stops leaves the state that the entries before its failure made.
-- An attempted line gets a parse error exactly if the parser refuses it. Neither such a line nor a
-  refused call changes the state.
-- A line that parses is `ok` exactly if the table of calls allows its call in that state. The call
+- An attempted line gets a parse error exactly if the parser refuses it. Neither such a line, nor
+  one with nothing to run, nor a refused call changes the state.
+- A line with a call is `ok` exactly if the table of calls allows that call in that state. The call
   has then made its change, and no other. A call that's refused gets a reason that's true of it.
 - Running machines never have more memory than the host, and no disk is attached to a missing machine.
 - A batch that's saved under a new id has the upload's own lines. Each turn then saves the outcomes
@@ -143,20 +159,28 @@ Lowering the limit can stop accepted batches until some are deleted.
 - The result file's text, made from those rows, has one line of four columns for each entry, in
   order, with its number and its own status. It ends after the last entry, and no sooner.
 
+**Proved** of a batch that's read with comments:
+- Nothing in a comment is run. Its line means just what it would if it ended before the `#`, and
+  batches whose lines mean the same have the same outcomes and final state. That a space or a tab
+  after a call makes no difference is only tested.
+- A line of just spaces and tabs has nothing to run. Adding a line with nothing to run, anywhere and
+  in either mode, changes no other entry's outcome, and not the final state.
+
 **Proved** of looking into a batch:
 - Given which entries match, a page has the matches after `after`, each once and in order, with none
   missing up to its `next`, or up to the end if that's null. There's a `next` only if the page is full
   and another match follows, and `matching` counts them all.
 - A status filter passes just the outcomes with that status, and `failed` just codes 2 to 6.
 - Running a batch's next lines again takes its run to where the batch was after them. The run after N
-  entries is the final run of a batch of just those N lines, in the same mode.
+  entries is the final run of a batch of just those N lines, in the same mode and read by the same rules.
 
 Each of those steps is proved by itself. The few lines that pass one step's answer to the next,
 through the request, the store and the files, are only tested.
 
 **Proved** of the stored data, taking the store's library on trust:
-- No route or worker changes a batch's mode, name or upload. Its stages only go forward. Once it has
-  finished, its counts and the files that it points to stay the same until it's deleted.
+- No route or worker changes a batch's mode, name or upload, or whether it's read with comments. Its
+  stages only go forward. Once it has finished, its counts and the files that it points to stay the
+  same until it's deleted.
 - The lookup behind a batch's summary, files and events finds it exactly if the caller's team has it.
   Another team's batches make no difference to that answer, or to the refusal.
 - Stored batches and outcomes are opened only with a team's rights, which an operator gets for their
@@ -176,6 +200,7 @@ through the request, the store and the files, are only tested.
 **Only tested:**
 - Which lines parse and as what call, which reason is given when several are true, each reason's
   code and message, and the state file's JSON.
+- That a new upload is read with comments, and that a batch from before them isn't, finished or not.
 - That an accepted batch gets run, even after a crash or a full disk, and that turns are fair, with
   up to 12 busy teams on the four workers.
 - That the estimate is enough, on the built server with 128M to 2G, under floods of uploads and kills.
