@@ -143,53 +143,61 @@ Lowering the limit can stop accepted batches until some are deleted.
 
 ## What's checked
 
+The proofs cover each step by itself. The code that passes one step's answer to the next, through the
+request, the store and the files, is only tested. So is writing a state out as JSON or as a page.
+
 **Proved** of running a batch, for any upload:
 - Cutting it into parts for its turns keeps each line once, in order, under its own number.
 - Each line gets one outcome, in order. It's skipped exactly if the mode is stop-on-error and an
   earlier entry failed. Otherwise it's attempted, on the state that the lines before it left.
 - A batch that stops leaves the state that the entries before its failure made.
-- An attempted line gets a parse error exactly if the parser refuses it. Neither such a line, nor
-  one with nothing to run, nor a refused call changes the state.
-- A line with a call is `ok` exactly if the table of calls allows that call in that state. The call
-  has then made its change, and no other. A call that's refused gets a reason that's true of it.
+- An attempted line gets a parse error exactly if the parser refuses it. Which lines it refuses, and
+  what call it finds in the others, is only tested.
+- A parse error, a refused call and a line with nothing to run all leave the state as it was.
+- A call is `ok` exactly if the table of calls allows it in that state. It has then made its change,
+  and no other. A refused call gets a reason that's true of it, but each reason's code and message are
+  only tested.
 - Running machines never have more memory than the host, and no disk is attached to a missing machine.
-- A batch that's saved under a new id has the upload's own lines. Each turn then saves the outcomes
-  and the hypervisor that one unbroken run would give, even if another turn has overtaken it. No
-  upload, turn or deletion changes another batch's rows, and a deletion removes all of its own.
-- The result file's text, made from those rows, has one line of four columns for each entry, in
-  order, with its number and its own status. It ends after the last entry, and no sooner.
+- A new batch is saved with the upload's own lines. Running it in turns saves the same outcomes and
+  state as running it all at once would.
+- No upload, turn or deletion changes what's stored of another batch. A deletion removes all of its
+  own batch's rows from the store.
+- The result file's text has one line of four columns for each entry, in order, with its number and
+  its own status. It ends after the last entry, and no sooner.
 
 **Proved** of a batch that's read with comments:
-- Nothing in a comment is run. Its line means just what it would if it ended before the `#`, and
-  batches whose lines mean the same have the same outcomes and final state. That a space or a tab
-  after a call makes no difference is only tested.
-- A line of just spaces and tabs has nothing to run. Adding a line with nothing to run, anywhere and
-  in either mode, changes no other entry's outcome, and not the final state.
+- Nothing in a comment is run. The batch has the same outcomes and final state as it would if that
+  line ended just before the `#`. That the space or tab left after the call makes no difference is
+  only tested.
+- A line of just spaces and tabs has nothing to run. With a byte order mark or a final CR, as in a
+  Windows file, that's only tested.
+- Adding a line with nothing to run, anywhere and in either mode, changes no other entry's outcome,
+  and not the final state.
 
 **Proved** of looking into a batch:
-- Given which entries match, a page has the matches after `after`, each once and in order, with none
-  missing up to its `next`, or up to the end if that's null. There's a `next` only if the page is full
-  and another match follows, and `matching` counts them all.
-- A status filter passes just the outcomes with that status, and `failed` just codes 2 to 6.
-- Running a batch's next lines again takes its run to where the batch was after them. The run after N
-  entries is the final run of a batch of just those N lines, in the same mode and read by the same rules.
-
-Each of those steps is proved by itself. The few lines that pass one step's answer to the next,
-through the request, the store and the files, are only tested.
+- Following `next` gives each matching entry once, in order, and `matching` counts them all. There's
+  a `next` only if the page is full and another match follows.
+- A `status` filter matches just the entries with that status, and `failed` just codes 2 to 6. Which
+  entries `about` matches is only tested.
+- Running a batch's first N lines again gives the state that it had after them. That's also the final
+  state of a batch of just those lines, in the same mode and read by the same rules. Reading those
+  lines back from the uploaded file is only tested.
 
 **Proved** of the stored data, taking the store's library on trust:
 - No route or worker changes a batch's mode, name or upload, or whether it's read with comments. Its
   stages only go forward. Once it has finished, its counts and the files that it points to stay the
   same until it's deleted.
 - The lookup behind a batch's summary, files and events finds it exactly if the caller's team has it.
-  Another team's batches make no difference to that answer, or to the refusal.
-- Stored batches and outcomes are opened only with a team's rights, which an operator gets for their
-  own team alone. The workers, and the store's rules and indexes, can open any team's.
+  Another team's batches make no difference to that answer, or to the refusal. For lists, entries,
+  comparisons and deleting, that's only tested.
+- An operator gets the right to open only their own team's stored batches and outcomes. The workers,
+  and the store's rules and indexes, can open any team's.
 
 **Proved** of the memory estimate, but not of the memory that's really used:
 - The check for room passes no upload that would take the total over two fifths of the limit, and no
   batch comes to count for more than its upload did.
-- Whatever one team alone has had accepted, another's upload that counts for a tenth of the limit fits.
+- While only one team has batches, there's room for another team's upload that counts for up to a
+  tenth of the limit.
 
 **Checked on every save,** which is refused if it breaks one of these:
 - Outcomes never change, and agree with their batch's mode and its counts of ok, failed and skipped.
@@ -197,9 +205,8 @@ through the request, the store and the files, are only tested.
 - A finished batch has exactly one outcome for each entry, and a deleted one leaves no rows.
 - Only a batch's team adds or deletes it, only a worker edits it, and only an admin changes teams.
 
-**Only tested:**
-- Which lines parse and as what call, which reason is given when several are true, each reason's
-  code and message, and the state file's JSON.
+**Only tested,** besides what's named above:
+- Which reason a refused call gets when several are true.
 - That a new upload is read with comments, and that a batch from before them isn't, finished or not.
 - That an accepted batch gets run, even after a crash or a full disk, and that turns are fair, with
   up to 12 busy teams on the four workers.
@@ -208,10 +215,8 @@ through the request, the store and the files, are only tested.
   no file.
 - That a batch of slow calls doesn't hold another team to its pace. It's proved that lines are parsed
   and calls are applied only inside the helper that lets other work run meanwhile.
-- Reading lines back from the uploaded file, and so that an entry is shown with its own line and an
-  earlier state is made from the right ones. That includes holding a long line in a shorter form.
-- A call's text, which lines are about a name, the first failure, and that all of those work on data
-  that the earlier program stored.
+- That an entry is shown with its own line, however long that is, and that the first failure is the
+  right one. Also that looking into a batch works on data that the earlier program stored.
 - That teams who look into their batches don't hold up another, on the built server with 128M and
   256M. It's proved that an upload's lines are only read back inside the helper that gives a team one
   look at a time.
