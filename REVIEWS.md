@@ -61,3 +61,56 @@ README.md or NOTES.md names each of these. I tried them, and they could hurt a u
   behind a link, and the store from before comments.
 
 There was no browser, so the pages' script was only read. A full disk wasn't tried.
+
+## 2027-01-07, at 0616ef4
+
+This review looked where the one above didn't. The code is the same, so its bug and its list still stand.
+
+### Bug: an operator who signs up with an email address can never be put in a team
+
+**Input.** README.md's first three commands, with an address as the name:
+
+    curl -c ann.jar 127.0.0.1:8080/join --json '{"name": "ann@example.com", "password": "a long password"}'
+    curl -c root.jar 127.0.0.1:8080/login --json '{"name": "root", "password": "the admin password"}'
+    curl -b root.jar -X PUT 127.0.0.1:8080/operators/ann@example.com --json '{"team": "red"}'
+
+**Right answer.** 204, and Ann can then upload. NOTES.md says that anyone may sign up and that an admin
+puts them in a team, and nothing limits their name. If addresses aren't wanted, the sign-up should
+refuse them, as it does `a/b`.
+
+**What it did.** The sign-up got 200, and Ann could log in. But the admin got 404, "it wasn't found",
+and Ann kept getting 403, "an admin has to put you in a team first". It was the same with `%40`, with
+her id in place of her name, and after a restart. `a@b` and `cy@` fail too, while `ann.lee`, `@cy` and
+an `ADMIN_NAME` that's an address all work. Her only way out is a new account, and nothing says so. No
+data is lost.
+
+### For the owner to decide
+
+1. **Lowering the memory limit can do more than "stop accepted batches until some are deleted".** Three
+   teams kept 86 finished batches of 1,000,000 LFs under 1G. At 220M, logging in got 503, though someone
+   who was still signed in could delete. At 200M, one start refused a deletion with 507, and others
+   exited. At 128M it exited, naming the limit that it needs. All 86 were there again at 1G.
+2. **Two teams' long looks hold up every other team's batch pages on a small server.** At 128M, while
+   two teams each asked for a late state of 400,000 slow calls, a third's page of a one-line batch took
+   4.9 s. NOTES.md gives the number of looks at a time, and rule 12 covers only one team.
+3. **README.md's step for serving other machines isn't enough.** With `HOSTS=batch.example` alone, the
+   server exits, and asks for `STET_BEHIND_PROXY=https`. With that too, logging in and uploading work.
+
+### What else was tried, on the built server, with no bug found
+
+- Files that can't grow, by a limit on file size, during a turn and during the result file. Uploads got
+  507, and once the limit was lifted the batches finished with the right files. While the store
+  couldn't write at all, deleting and logging in got 507 too. A disk that's really full wasn't tried.
+- Each kind of look into 60 MiB of zeros, blanks, `x#`, bad bytes or control bytes, and into a full
+  hypervisor with 1,000,000 entries. Also each of the host's limits, at it and one over.
+- One team with up to ten slow uploads, or 900 event streams, beside another team that wasn't held up.
+  Twelve teams' long looks at 2G, and looks whose client leaves.
+- Ten teams filling a 128M server, then a kill, looks and deleting it all. 240 deletions at random
+  moments of a batch, with readers under way. No file was left.
+- Names such as `null`, `007` and `..` in `about`, odd and repeated query values, and paging through
+  1,000 batches while deleting each page's last one.
+- Chunked and cut-off bodies, bodies that look like forms, one idempotency key for an upload and a
+  deletion, stale cookies, 700 sign-ups, and a second server on the same data.
+
+There was no browser, so the pages' script was again only read. Its requests to log in and out were
+sent by hand.
