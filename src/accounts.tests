@@ -1,0 +1,44 @@
+// Scenes of people signing up under unusual names.
+import json
+import server/scenarios { Reply, TestClient, anonymous, as_user }
+import ./main
+import ./scenes { try_upload }
+
+with scenarios
+
+const admin_name = "root@example.com"
+const password = "a long password"
+
+fn with_server(scene: fn()) {
+  settings: List<Text> = ["ADMIN_NAME={admin_name}", "ADMIN_PASSWORD={password}"]
+  scenarios.run(main.main, settings: settings, scene)
+}
+
+fn enter(path: Str, name: Str) -> Reply {
+  anonymous().post(path, json.object().put("name", name).put("password", password).finish())
+}
+
+fn expect_can_work(name: Str, joined: Reply) {
+  root = as_user("root").with_login(enter("/login", admin_name))
+  expect scenes.set_team(root, name.percent_encode(), "red").status() == 204
+  expect try_upload(as_user("newcomer").with_login(joined), "continue", "").status() == 201
+}
+
+test "an email address is refused as a name, and gets no account" {
+  with_server(() => {
+    for name in ["ann@example.com", "a@b", "cy@", "@cy@", "é@"] {
+      reply = enter("/join", name)
+      expect reply.status() == 400 and reply.text_at("error") == "bad_name"
+      expect reply.text_at("message") == "use a name that isn't an email address"
+      expect enter("/login", name).status() == 401
+    }
+
+    expect enter("/join", admin_name).text_at("error") == "bad_name"
+  })
+}
+
+test "a name may have a dot or begin with @, and the admin's may be an email address" {
+  with_server(() => {
+    for name in ["ann.lee", "@cy"] { expect_can_work(name, enter("/join", name)) }
+  })
+}
