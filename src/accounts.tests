@@ -42,3 +42,22 @@ test "a name may have a dot or begin with @, and the admin's may be an email add
     for name in ["ann.lee", "@cy"] { expect_can_work(name, enter("/join", name)) }
   })
 }
+
+// Most of these mean something in an email address or in a path.
+const name_chars = "aé@./\\%?; "
+
+test "whoever signs up under a short name can be put in a team, or else has no account" {
+  chars = name_chars.char_list()
+  first = "{each(chars)}"
+  pairs = chars.map(char => "{first}{char}")
+  with_server(() => {
+    for name in [first].list() + pairs + pairs.flat_map(pair => chars.map(char => "{pair}{char}")) {
+      joined = enter("/join", name)
+      if joined.status() == 200 {
+        expect_can_work(name, joined)
+      } else {
+        expect joined.status() == 400 and enter("/login", name).status() == 401
+      }
+    }
+  })
+}
