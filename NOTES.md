@@ -28,6 +28,7 @@
 13. Adding comments or blank lines to a file that I upload changes no call's status or message, and
     doesn't change the final state.
 14. Nothing that's written in a comment is ever run.
+15. Anyone whose sign-up is accepted can be put in a team.
 
 ## Other rules
 - Each batch starts on an empty hypervisor of its own, so a replay gives the same results.

@@ -20,7 +20,12 @@ An operator signs up, and the admin puts them in a team:
     curl -c root.jar 127.0.0.1:8080/login --json '{"name": "root", "password": "the admin password"}'
     curl -b root.jar -X PUT 127.0.0.1:8080/operators/ann --json '{"team": "red"}'
 
-They can then upload, watch and compare batches at http://127.0.0.1:8080/, or use the API:
+A name can't be an email address, since nothing checks whose it is. A sign-up whose name has an `@`
+after its first character gets 400 `bad_name`, though `ADMIN_NAME` may have one. If you already have
+an account with such a name, it can't be put in a team, so sign up again under another.
+
+An operator in a team can upload, watch and compare batches at http://127.0.0.1:8080/, or use the
+API:
 
     printf 'create_machine web 512\nattach_disk web root\nstart_machine web\n' > batch.txt
     id=$(curl -b ann.jar '127.0.0.1:8080/batches?mode=stop_on_error' --data-binary @batch.txt | cut -d'"' -f4)
@@ -220,6 +225,7 @@ request, the store and the files, is only tested. So is writing a state out as J
 - That teams who look into their batches don't hold up another, on the built server with 128M and
   256M. It's proved that an upload's lines are only read back inside the helper that gives a team one
   look at a time.
+- That whoever signs up can be put in a team, and that an email address gets no account.
 - That someone in no team is refused before their upload is read.
 - That each route keeps teams apart, and gives no sign of another team's batch, beyond that the server
   is full. The access test reports that it can't judge `/results` and `/events`. The test after it,

@@ -19,8 +19,15 @@ pub fn add_routes(edit router: http.Router<Text>) {
 
 // server/members limits the rate of these two itself.
 fn join(_: Anyone<NoLimit>, request: Request) -> Response {
+  if is_email_address(members.login_in(request, "name").name) {
+    fail error.new(400, "use a name that isn't an email address", code: "bad_name")
+  }
+
   members.sign_up_by_name(request, database)
 }
+
+// We can't check whose an address is, and `by_name` doesn't find a member who has only typed one.
+fn is_email_address(name: Str) -> Bool { name.find_last('@') is some(at) and at > 0 }
 
 fn log_in(_: Anyone<NoLimit>, request: Request) -> Response {
   members.log_in_by_name(request, database)

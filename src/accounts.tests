@@ -7,15 +7,17 @@ import ./scenes { try_upload }
 with scenarios
 
 const admin_name = "root@example.com"
-const password = "a long password"
+
+// Logging in trims a name, so a shared password would let "a " into the account of "a".
+fn password(name: Str) -> Text { "the password of <{name}>" }
 
 fn with_server(scene: fn()) {
-  settings: List<Text> = ["ADMIN_NAME={admin_name}", "ADMIN_PASSWORD={password}"]
+  settings: List<Text> = ["ADMIN_NAME={admin_name}", "ADMIN_PASSWORD={password(admin_name)}"]
   scenarios.run(main.main, settings: settings, scene)
 }
 
 fn enter(path: Str, name: Str) -> Reply {
-  anonymous().post(path, json.object().put("name", name).put("password", password).finish())
+  anonymous().post(path, json.object().put("name", name).put("password", password(name)).finish())
 }
 
 fn expect_can_work(name: Str, joined: Reply) {
@@ -56,7 +58,8 @@ test "whoever signs up under a short name can be put in a team, or else has no a
       if joined.status() == 200 {
         expect_can_work(name, joined)
       } else {
-        expect joined.status() == 400 and enter("/login", name).status() == 401
+        expect joined.status() == 400
+        expect enter("/login", name).status() == if name.is_blank() { 400 } else { 401 }
       }
     }
   })
