@@ -1,0 +1,54 @@
+// Scenes of uploads whose lines end in LF, in CRLF or in a bare CR.
+import server/scenarios { Reply, TestClient, count_files_containing }
+import ./main
+import ./scenes { finished, operator, run_batch, sign_up, try_upload }
+
+with scenarios
+
+fn with_server(scene: fn()) { scenarios.run(main.main, settings: scenes.settings, scene) }
+
+fn results(by: TestClient, reply: Reply) -> Text {
+  expect reply.status() == 201
+  path = "/batches/{reply.text_at("id")}"
+  _ = finished(by, path)
+  by.get("{path}/results").body
+}
+
+fn expect_refused(by: TestClient, reply: Reply) {
+  expect reply.status() == 400 and reply.text_at("error") == "cr_line_ends"
+  expect reply.text_at("message") == "end each line with LF or CRLF"
+  expect by.get("/batches").int_at("batches.size") == 0 and count_files_containing("_machine") == 0
+}
+
+test "a file whose lines end in CR is refused, and its key can then be used with LFs" {
+  with_server(() => {
+    ann = operator("ann", "red").with_header("idempotency-key", "k")
+    file = "# Setup\rcreate_machine web 512\rstart_machine nope\r"
+    expect_refused(ann, try_upload(ann, each("continue", "stop_on_error"), file))
+    expect results(ann, try_upload(ann, "continue", file.replace("\r", "\n")))
+      == "1\t0\tok\tNothing to run\n2\t0\tok\tDone\n3\t3\tnot_found\tThere is no such machine\n"
+    expect try_upload(ann, "continue", file).text_at("error") == "cr_line_ends"
+  })
+}
+
+test "no team, a bad query and a wrapped upload are each refused before CR line ends are" {
+  with_server(() => {
+    ann = operator("ann", "red")
+    file = "create_machine web 512 # small\rstart_machine web"
+    expect_refused(ann, try_upload(ann, "continue", file))
+    expect try_upload(sign_up("cy"), "continue", file).text_at("error") == "no_team"
+    expect try_upload(ann, "sometimes", file).text_at("error") == "bad_request"
+    expect try_upload(ann.with_header("content-encoding", "gzip"), "continue", file).status() == 415
+  })
+}
+
+test "a file's last byte may be a CR, and one with any LF is split only at LFs" {
+  with_server(() => {
+    ann = operator("ann", "red")
+    expect results(ann, try_upload(ann, "continue", "create_machine web 512\r"))
+      == "1\t0\tok\tDone\n"
+    for file in ["\r", "# Setup\rstart_machine nope\r\n"] {
+      expect results(ann, try_upload(ann, "continue", file)) == "1\t0\tok\tNothing to run\n"
+    }
+  })
+}
