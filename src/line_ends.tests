@@ -52,3 +52,24 @@ test "a file's last byte may be a CR, and one with any LF is split only at LFs" 
     }
   })
 }
+
+const some_lines: List<Str> = ["", "# Setup", "create_machine a 64 # small", "start_machine a"]
+
+type Choices = List<u8> where 1 <= it.size <= 5
+
+test "a file gives the same results whichever way its lines end, or else is refused" (
+  choices: Choices,
+  ends_last_line: Bool,
+) {
+  // The last line fails, so a file that's only partly run can't give the same results.
+  lines = choices.map(choice => some_lines[choice % some_lines.size]) + ["start_machine nope"]
+  with_server(() => {
+    ann = operator("ann", "red")
+    wanted = ann.get("{run_batch(ann, lines.join("\n"))}/results").body
+    for end in ["\n", "\r\n", "\r"] {
+      reply = try_upload(ann, "continue", lines.join(end) + if ends_last_line { end } else { "" })
+      if end == "\r" and reply.status() == 400 { continue }
+      expect results(ann, reply) == wanted
+    }
+  })
+}
