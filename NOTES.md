@@ -51,6 +51,8 @@
 - An upload that's too large, in bytes or in entries, gets 413, and none of it is run.
 - A wrapped upload gets 415 even if it repeats an idempotency key, and leaves a new key unused. A bad
   query's 400 and a 413 for its bytes come first. An empty Content-Encoding counts as none.
+- A file with CR line ends gets its 400 next, before its key, the quotas or the room are looked at. So
+  it does even if it repeats the key of a batch that was accepted before there was that rule.
 - Quotas are checked at an upload, without counting that upload. So a team can go over by one
   upload, and by the results of its unfinished batches, which are always saved. Those can be
   several GiB.

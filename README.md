@@ -97,6 +97,10 @@ An upload's body has to be the file itself, as `curl --data-binary @FILE` sends 
 `identity`, in any letter case. Only those headers are looked at, so with any other Content-Type, or
 none, the bytes are run as they are.
 
+Lines end in LF or CRLF. An upload that has no LF at all, and a CR anywhere before its last byte, gets
+400 `cr_line_ends`. A file with any LF is split only at its LFs. So if it mixes them with bare CRs, it
+isn't refused, and a comment in it hides everything up to the next LF, even calls that follow a CR.
+
 A batch may have 60 MiB, 1,000,000 entries and a name of 255 characters. A team can't upload while
 it has 1,000 batches, 1 GiB of files, 100 unfinished batches or 256 MiB of unfinished ones.
 
@@ -230,7 +234,7 @@ request, the store and the files, is only tested. So is writing a state out as J
 - That each route keeps teams apart, and gives no sign of another team's batch, beyond that the server
   is full. The access test reports that it can't judge `/results` and `/events`. The test after it,
   in src/main.tests, does.
-- Wrapped uploads, quotas, paging, events, comparisons and the pages' HTML.
+- Wrapped uploads, CR line ends, quotas, paging, events, comparisons and the pages' HTML.
 
 **Not tested:** no test runs the pages' script or draws a page. The elements, routes and fields that
 the script names are tested against the server, but its own logic isn't. How it clears "Updates have

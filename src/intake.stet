@@ -39,6 +39,10 @@ data NewBatch is http.Query { mode: Mode, name: BatchName = "" }
 
 fn upload(caller: Operator, request: Request, new: NewBatch, body: http.Body) -> Response {
   wrapping.require_unwrapped(request)
+  if uploads.has_cr_line_ends(body.bytes) {
+    fail error.new(400, "end each line with LF or CRLF", code: "cr_line_ends")
+  }
+
   team = database.read(request, state => copy access.viewer_for(state, caller).team())
   layout = request.compute(() => uploads.lay_out(body.bytes, turn_bytes))
   entries = EntryCount.of(layout.entries) else fail error.new(

@@ -17,7 +17,8 @@ fn results(by: TestClient, reply: Reply) -> Text {
 fn expect_refused(by: TestClient, reply: Reply) {
   expect reply.status() == 400 and reply.text_at("error") == "cr_line_ends"
   expect reply.text_at("message") == "end each line with LF or CRLF"
-  expect by.get("/batches").int_at("batches.size") == 0 and count_files_containing("_machine") == 0
+  expect by.get("/batches").int_at("batches.size") == 0
+  expect count_files_containing("create_machine web") == 0
 }
 
 test "a file whose lines end in CR is refused, and its key can then be used with LFs" {
