@@ -146,3 +146,39 @@ test "comments make no difference to a comparison, but a call that's switched of
     expect unlike.int_at("different_entries") == 1 and unlike.int_at("differences.0.entry") == 2
   })
 }
+
+test "a CR is ignored if only spaces, tabs or a comment follow it" {
+  with_server(() => {
+    ann = operator("ann", "red")
+    file = """
+      # Setup\r # checked
+      create_machine web 512\r # checked
+      \r # checked
+      start_machine web\r\t# checked
+      set_memory web 1024\r \n
+      """
+    path = run_batch(ann, file)
+    expect results(ann, path) == [nothing, done, nothing, done, done]
+    expect entries(ann, path).map(entry => "{entry.call}\n").join("") == file
+    expect numbers_about(ann, path, "web") == [2, 4, 5]
+    expect ann.get("{path}/state?after=2").body == just_web(512, is_running: false)
+    expect ann.get("{path}/state").body == just_web(1024, is_running: true)
+  })
+}
+
+test "any other CR is an ordinary byte, so it neither begins nor ends a comment" {
+  with_server(() => {
+    ann = operator("ann", "red")
+    path = run_batch(ann, """
+      create_machine web 512\r# c
+      create_machine web\r 512
+      # old\rcreate_machine db 512\n
+      """)
+    expect results(ann, path) == [
+      "2\tparse_error\tMemory is 16 to 1048576 MiB",
+      "2\tparse_error\tA name is 1 to 32 letters, digits or ._-",
+      nothing,
+    ]
+    expect ann.get("{path}/state").body == no_machines
+  })
+}
