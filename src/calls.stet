@@ -95,6 +95,9 @@ fn without_marks(line: [u8]) -> [u8] {
 // error.
 pub type Syntax = before_comments | with_comments
 
+// A new upload is read by this.
+pub const newest_syntax = Syntax.with_comments
+
 // Reads a line that has no LF, and may be any bytes. Returns none if it has nothing to run.
 pub fn Syntax.call_in(self, line: [u8]) -> Call? {
   if self is :before_comments { return parse(line) }
@@ -184,7 +187,7 @@ fn is_padding(byte: u8, after: [u8]) -> Bool {
 
 pub type Reading = call(Call) | nothing | error(ParseError)
 
-pub fn reading(line: [u8], syntax: Syntax = :with_comments) -> Reading {
+pub fn reading(line: [u8], syntax: Syntax = newest_syntax) -> Reading {
   found = syntax.call_in(line) catch error { return :error(error) }
   :call(found else return :nothing)
 }
@@ -200,6 +203,16 @@ pub proof fn comment_is_ignored(line: [u8], at: Int) {
   require begins_comment(line, at)
 
   claim reading(line) == reading(line[..at])
+}
+
+// A line whose first `size` bytes are followed by spaces or tabs, and then by a comment or by
+// nothing, means just what those bytes do alone, whatever they end in.
+pub proof fn adding_a_comment_changes_nothing(line: [u8], size: Int, comment_at: Int) {
+  require 0 <= size < comment_at <= line.size
+  require every at in size..comment_at { line[at] is ' ' | '\t' }
+  require comment_at == line.size or line[comment_at] == '#'
+
+  claim reading(line) == reading(line[..size])
 }
 
 pub proof fn blanks_have_nothing_to_run(line: [u8]) {

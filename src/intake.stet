@@ -8,6 +8,7 @@ import server/rules
 import server/verbs { Verbs }
 import ./access { Operator, Viewer }
 import ./batch { Batch, BatchName, EntryCount, Input, Tally, max_entries }
+import ./calls
 import ./course { Upload }
 import ./room { Memory }
 import ./runner { Mode }
@@ -77,7 +78,7 @@ fn upload(caller: Operator, request: Request, new: NewBatch, body: http.Body) ->
       batch = Batch {
         name: new.name,
         mode: new.mode,
-        syntax: :with_comments,
+        syntax: calls.newest_syntax,
         uploaded_at: tx.now,
         upload: files[0],
         repeat_key,
