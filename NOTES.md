@@ -26,9 +26,10 @@
 12. However hard one team looks into its batches, other teams aren't held up and accepted batches
     still finish.
 13. Adding comments or blank lines to a file that I upload changes no call's status or message, and
-    doesn't change the final state.
+    doesn't change the final state. That includes a comment just before a line's LF, even after a CR.
 14. Nothing that's written in a comment is ever run.
 15. Anyone whose sign-up is accepted can be put in a team.
+16. A batch that's already stored keeps its results, its matches and its earlier states.
 
 ## Other rules
 - Each batch starts on an empty hypervisor of its own, so a replay gives the same results.
@@ -36,16 +37,17 @@
   that doesn't parse is skipped, like any other.
 - Every line is an entry, so line N of the results is about line N of the upload. One with nothing
   but spaces, tabs or a comment is `ok`, "Nothing to run", unless it's skipped.
-- A batch that was uploaded before there were comments keeps the rules that it was accepted under,
-  even if it hadn't finished. In it a blank line is a parse error, and `#` is part of a word. That goes
-  for its `about` filter and its earlier states too. Upload its file again to get the new rules.
+- A batch keeps the rules that it was accepted under, even if it hadn't finished. In an older one, a
+  CR is ignored only if it's last on its line. In one from before there were comments, a blank line is
+  also a parse error, and `#` is part of a word. That goes for its `about` filter and its earlier
+  states too. Upload its file again to get the new rules.
 - Anyone may sign up, and can do nothing until an admin puts them in one team.
 - Turns are equal in size, not in time. Beside a batch that keeps its hypervisor full, another team's
   can run about ten times slower.
 - An empty file has no entries, and finishes with an empty result file. A final LF doesn't add an entry.
-- A CR at the end of a line, and a byte order mark at its start, are ignored. Calls and names are
-  case-sensitive. A CR anywhere else is an ordinary byte, so it doesn't end a comment, and one that
-  comes before a comment is part of a word.
+- A byte order mark at the start of a line is ignored. Calls and names are case-sensitive.
+- Only one CR after a call is ignored, so the first of two is part of a word. An entry's `call` leaves
+  out a CR only if it's last on its line.
 - A number out of its range is a parse error. A call with several faults reports the first, and a
   missing machine comes before a missing disk or snapshot.
 - An upload that's too large, in bytes or in entries, gets 413, and none of it is run.

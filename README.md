@@ -73,8 +73,12 @@ A line with nothing but spaces, tabs or a comment is still an entry, so entry nu
 editor's. It's `ok`, with the message "Nothing to run". But once a failure has stopped a batch, it's
 `skipped` like any other.
 
-A batch that was uploaded before there were comments keeps its old rules, and its results. An earlier
-version of the server refuses the data once this one has saved a batch.
+A CR is ignored if nothing but spaces, tabs or a comment follows it on its line, so a comment can be
+added to a Windows line on either side of its CR. Any other CR is an ordinary byte, and a `#` straight
+after a CR begins no comment.
+
+A batch that was uploaded before there were comments, or before that rule for CRs, keeps its old rules
+and its results. An earlier version of the server refuses the data once this one has saved a batch.
 
 ## Routes
 
@@ -176,8 +180,9 @@ request, the store and the files, is only tested. So is writing a state out as J
 
 **Proved** of a batch that's read with comments:
 - Nothing in a comment is run. The batch has the same outcomes and final state as it would if that
-  line ended just before the `#`. That the space or tab left after the call makes no difference is
-  only tested.
+  line ended just before the `#`.
+- In a new batch, adding spaces or tabs to the end of any line, with or without a comment after them,
+  changes no outcome and not the final state. That holds even if the line ended in a CR.
 - A line of just spaces and tabs has nothing to run. With a byte order mark or a final CR, as in a
   Windows file, that's only tested.
 - Adding a line with nothing to run, anywhere and in either mode, changes no other entry's outcome,
@@ -193,9 +198,9 @@ request, the store and the files, is only tested. So is writing a state out as J
   lines back from the uploaded file is only tested.
 
 **Proved** of the stored data, taking the store's library on trust:
-- No route or worker changes a batch's mode, name or upload, or whether it's read with comments. Its
-  stages only go forward. Once it has finished, its counts and the files that it points to stay the
-  same until it's deleted.
+- No route or worker changes a batch's mode, name or upload, or which rules it's read by. Its stages
+  only go forward. Once it has finished, its counts and the files that it points to stay the same
+  until it's deleted.
 - The lookup behind a batch's summary, files and events finds it exactly if the caller's team has it.
   Another team's batches make no difference to that answer, or to the refusal. For lists, entries,
   comparisons and deleting, that's only tested.
@@ -216,7 +221,8 @@ request, the store and the files, is only tested. So is writing a state out as J
 
 **Only tested,** besides what's named above:
 - Which reason a refused call gets when several are true.
-- That a new upload is read with comments, and that a batch from before them isn't, finished or not.
+- That a new upload is read by the newest rules, and that an older batch keeps its own, finished or
+  not. So is which CRs are ignored.
 - That an accepted batch gets run, even after a crash or a full disk, and that turns are fair, with
   up to 12 busy teams on the four workers.
 - That the estimate is enough, on the built server with 128M to 2G, under floods of uploads and kills.

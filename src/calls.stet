@@ -91,17 +91,24 @@ fn without_marks(line: [u8]) -> [u8] {
   unmarked.strip_suffix("\r") else unmarked
 }
 
-// The rules that a batch's lines are read by. Before there were comments, a blank line was an
-// error.
-pub type Syntax = before_comments | with_comments
+// The rules that a batch's lines are read by. It keeps those that it was accepted under.
+pub type Syntax =
+  | before_comments         // A blank line is an error.
+  | with_comments           // A CR is ignored only if it's last on its line.
+  | with_cr_before_comment  // Spaces, tabs or a comment may follow that CR.
 
 // A new upload is read by this.
-pub const newest_syntax = Syntax.with_comments
+pub const newest_syntax = Syntax.with_cr_before_comment
 
 // Reads a line that has no LF, and may be any bytes. Returns none if it has nothing to run.
 pub fn Syntax.call_in(self, line: [u8]) -> Call? {
-  if self is :before_comments { return parse(line) }
-  parse(without_comment(line)) catch :blank_line { return none }
+  call = match self {
+    :before_comments => return parse(line)
+    :with_comments => without_comment(line)
+    :with_cr_before_comment => without_comment(line).trim_end_chars(blanks)
+  }
+
+  parse(call) catch :blank_line { return none }
 }
 
 // A `#` begins a comment only where it would begin a word.
@@ -199,10 +206,10 @@ spec fn begins_comment(line: [u8], at: Int) -> Bool {
 }
 
 // Nothing in a comment is run: its line means just what it would if it ended before the `#`.
-pub proof fn comment_is_ignored(line: [u8], at: Int) {
-  require begins_comment(line, at)
+pub proof fn comment_is_ignored(syntax: Syntax, line: [u8], at: Int) {
+  require syntax is not :before_comments, begins_comment(line, at)
 
-  claim reading(line) == reading(line[..at])
+  claim reading(line, syntax) == reading(line[..at], syntax)
 }
 
 // A line whose first `size` bytes are followed by spaces or tabs, and then by a comment or by
@@ -215,8 +222,8 @@ pub proof fn adding_a_comment_changes_nothing(line: [u8], size: Int, comment_at:
   claim reading(line) == reading(line[..size])
 }
 
-pub proof fn blanks_have_nothing_to_run(line: [u8]) {
-  require every byte in line { byte is ' ' | '\t' }
+pub proof fn blanks_have_nothing_to_run(syntax: Syntax, line: [u8]) {
+  require syntax is not :before_comments, every byte in line { byte is ' ' | '\t' }
 
-  claim reading(line) == :nothing
+  claim reading(line, syntax) == :nothing
 }

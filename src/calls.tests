@@ -102,6 +102,38 @@ test "a comment changes nothing about the line before it, whatever is in it" (no
   expect reading(concat([line, each(" #", "\t#"), words, noise])) == wanted
 }
 
+const line_parts: List<Str> = ["", "\r", " ", "\t", "#", "a", "\u{FEFF}"]
+
+// A `#` that's straight after the CR begins no comment.
+fn is_ignored_after_cr(rest: Str) -> Bool {
+  word = rest.trim_start_chars(blanks)
+  word.is_empty() or (word.starts_with("#") and word.size < rest.size)
+}
+
+test "a CR counts as a space if just spaces, tabs or a comment follow it, and else as it used to" {
+  start = each("", "start_machine a", "set_memory a", "set_memory a 64")
+  var ends: List<Text> = [""]
+  for _ in 0..5 {
+    ends = ends.flat_map(end => line_parts.map(part => end + part))
+  }
+
+  for end in ends {
+    line = start + end
+    var spaced = copy line.bytes
+    for at, byte in line.bytes {
+      if byte == '\r' and is_ignored_after_cr(line[at + 1..]) { spaced[at] = ' ' }
+    }
+
+    expect reading(line) == reading(spaced, :with_comments)
+  }
+}
+
+test "under the older rules, a CR that isn't last on its line is part of a word" {
+  syntax = each(Syntax.before_comments, Syntax.with_comments)
+  expect reading("start_machine a\r", syntax) == :call(:start_machine("a"))
+  expect reading("start_machine a\r{each(" ", "\t# a")}", syntax) == :error(:bad_name)
+}
+
 test "before there were comments, every line had to be a call" {
   expect reading(each("", " \t\r"), :before_comments) == :error(:blank_line)
   expect reading("# a note", :before_comments) == :error(:unknown_call)
@@ -182,7 +214,7 @@ test "a call that's padded in every way still parses once it's abridged" {
 
 test "a comment is still one once its line is abridged, however late it begins" {
   (gap, zeros) = (" \t".repeat(each(1, 500, 512, 3000)), "0".repeat(each(0, 34, 3000)))
-  start = each("", "set_memory a", "set_memory{gap}a{gap}{zeros}64")
+  start = each("", "set_memory a", "set_memory{gap}a{gap}{zeros}64") + each("", "\r")
   line = "{start}{gap}#{each(" ", "x ").repeat(3000)}start_machine a"
   expect reading(line) == reading(start)
   for cut in [start.size + gap.size, start.size + gap.size + 1, line.size - 15, line.size] {

@@ -19,7 +19,7 @@ test "a line is about each name in its call, and about nothing else" {
     ("# start_machine m", ""),
   )
   tried = ["m", "d", "s", "M", "64", line.cut(' ').0]
-  expect tried.filter(name => is_about(:with_comments, line, name)).join(" ") == names
+  expect tried.filter(name => is_about(calls.newest_syntax, line, name)).join(" ") == names
 }
 
 test "following next gives every match once, in order" (matches: List<Bool>) {

@@ -1,5 +1,5 @@
 fn run_all(mode: Mode, lines: [Str]) -> (List<Outcome>, Hypervisor) {
-  var run = Run(mode, :with_comments)
+  var run = Run(mode, calls.newest_syntax)
   outcomes = run.advance(lines.map(line => line.bytes))
   (outcomes, run.hypervisor)
 }
@@ -69,7 +69,7 @@ test "it makes no difference where a batch is cut into pieces" (
   first: List<Sample>,
   second: List<Sample>,
 ) {
-  var run = Run(mode, :with_comments)
+  var run = Run(mode, calls.newest_syntax)
   early = run.advance(first.map(sample => sample.line.bytes))
   late = run.advance(second.map(sample => sample.line.bytes))
   expect (early + late, run.hypervisor)
@@ -86,12 +86,12 @@ test "adding comments and blank lines changes no call's outcome, and not the fin
     [" \t\r", "# create_machine a 16"],
     ["\u{FEFF}#stop_machine a"],
   ]
-  behind: List<Str> = ["", " #", "\t# a 64\r", "  #\rdelete_machine a"]
+  behind: List<Str> = ["", " #", "\t# a 64\r", "  #\rdelete_machine a", "\r # a"]
   var lines = List<Text>(), places = List<Int>()
   for (sample, choice) in samples {
     for line in above[choice % 4] { lines.push(line) }
     places.push(lines.size)
-    lines.push(sample.line + behind[choice / 4 % 4])
+    lines.push(sample.line + behind[choice / 4 % behind.size])
   }
 
   (outcomes, hypervisor) = run_all(mode, lines.map(line => line[..]))

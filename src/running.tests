@@ -6,6 +6,7 @@ import ./main
 import ./outcomes
 import ./runner { Run }
 import ./scenes { finished, operator, three_turns, upload, wide }
+import ./calls
 
 with scenarios
 
@@ -72,7 +73,8 @@ test "the server's two files are those of one run in memory, wherever the power 
   tenths_before_loss: u8,
 ) {
   lines = ["create_machine a 128"].list() + steps.map(step => step.line)
-  var run = Run(if stops_on_error { :stop_on_error } else { :continue_on_error }, :with_comments)
+  var run =
+    Run(if stops_on_error { :stop_on_error } else { :continue_on_error }, calls.newest_syntax)
   results = outcomes.result_lines(1, run.advance(lines.map(line => line.bytes)))
 
   with_server(() => {

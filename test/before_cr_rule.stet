@@ -54,5 +54,11 @@ fn main() {
   check_batch(ann, finished, results)
   check_batch(ann, one_line, "1\t0\tok\tNothing to run\n")
   check_batch(ann, resumed, results)
+
+  again = ann.run(file)
+  if ann.summary(again).first_failure is not none {
+    panic("a new upload of the same file didn't get the new rules")
+  }
+
   stop(server)
 }
