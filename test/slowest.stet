@@ -1,5 +1,5 @@
-// Looks into the slowest batch, on the built server. Running its lines again takes more CPU time
-// than a request usually gets.
+// Looks into the slowest batch in every way, on the built server. Running its lines again takes
+// more CPU time than a request usually gets.
 import json
 import ./support/service { Operator, operator, slow_file, start, stop }
 
@@ -7,15 +7,45 @@ const entries = 1_000_000
 const a = "build-agent-00000000000000000001"
 const b = "build-agent-00000000000000000002"
 
-fn the_last_state_is_shown(ann: Operator, id: Str) {
-  reply = ann.try_get("/ui/batches/{id}/state?before={entries}")
-  if reply.status != 200 { panic("the page of the last state got {reply.status}") }
-  page = reply.body.utf8_lossy()
-  if not page.contains(">wrong_state<")
+// Follows each link on the batch's last page, and returns what each one gave, by its label.
+fn follow_links(ann: Operator, id: Str) -> Map<Text, Text> {
+  var found = Map<Text, Text>()
+  for tag in ann.get("/ui/batches/{id}?after={entries - 1}").split_text("<a href='").list()[1..] {
+    (href, rest) = tag.cut_text("'>")
+    label = (rest else "").cut('<').0
+    reply = ann.try_get(Url.inside("/", href) else panic("a link leaves the site"))
+    if reply.status != 200 { panic("the link {label} got {reply.status}") }
+    found[label] = reply.body.utf8_lossy()
+  }
+
+  found
+}
+
+fn every_link_works(ann: Operator, id: Str) {
+  page = follow_links(ann, id).get("State before") else panic("the last row has no link")
+  if not page.contains("before entry {entries}<")
+      or not page.contains(">wrong_state<")
       or page.count("<td>stopped</td>") != 2
       or page.count("<td>1 GiB</td>") != 4096
       or not page.contains("<td>d4095</td><td>1 GiB</td><td>{b}</td>") {
     panic("the page of the last state is wrong")
+  }
+}
+
+fn every_other_look_works(ann: Operator, id: Str) {
+  last = ann.entries("/batches/{id}/entries?status=wrong_state&about={b}&after={entries - 1}")
+  comparison = json.parse(ann.get("/batches/{id}/compare/{id}"))
+  if last.matching != 991_806
+      or last.entries.size != 1
+      or comparison.at("different_entries").int() != 0
+      or not ann.get("/ui/compare?left={id}&right={id}").contains("differ at 0 entries") {
+    panic("a look is wrong")
+  }
+
+  // A call that's refused changes nothing.
+  if ann.try_get("/batches/{id}/state?after={entries - 1}").body
+      != ann.get("/batches/{id}/state").bytes {
+    panic("the state before the last entry is wrong")
   }
 }
 
@@ -29,6 +59,7 @@ fn main() {
     panic("the counts are wrong")
   }
 
-  the_last_state_is_shown(ann, id)
+  every_link_works(ann, id)
+  every_other_look_works(ann, id)
   stop(server)
 }

@@ -155,6 +155,7 @@ pub fn Operator.try_get(self, path: Url) -> web.Response {
   sent = @api.send(path, web.Request {
     headers: [("cookie", @cookie)],
     credential_headers: web.allow_credential_headers(),
+    max_body: 128 << 20,
     timeout: 2m,
   })
 
