@@ -12,7 +12,8 @@ pub fn giving_way<R: Copy + Owned>(work: pure fn() -> R) -> R {
   cores.compute(work) else fail error.unavailable("the work was stopped, or too much is waiting")
 }
 
-// For a route that looks into a batch, which can take as long as running it did.
+// For a route that reads through a batch. It allows only 10 s of CPU time, which is plenty for
+// that, but not for running the batch's lines again.
 pub const long_look = http.Options { time_limit: 30m }
 
 // A request that's waiting holds one of the server's places too, so a team can't have many.

@@ -28,9 +28,11 @@ pub fn add_routes(edit router: http.Router<Text>) {
   router.read("GET /ui", list_page)
   router.with(fairness.long_look, group => {
     group.read("GET /ui/batches/:id", batch_page)
-    group.read("GET /ui/batches/:id/state", state_page)
     group.read("GET /ui/compare", compare_page)
   })
+
+  // An earlier state takes as long as its entries did, so like the API's it has no limit on time.
+  router.any_cpu(group => group.stream("GET /ui/batches/:id/state", state_page))
 
   router.read("GET /page.js", (_: Anyone) => http.asset("text/javascript", script))
   router.read("GET /style.css", (_: Anyone) => http.asset("text/css", style))
@@ -264,10 +266,10 @@ fn inventory_tables(listed: Inventory) -> Html {
 type EntryNumber = Int where 1 <= it <= max_entries
 data Point is http.Query { before: EntryNumber }
 
-fn state_page(caller: Operator, request: Request, id: Str, point: Point) -> Response {
-  fairness.one_look(caller, () => {
+fn state_page(caller: Operator, edit out: http.Stream, request: Request, id: Str, point: Point) {
+  out.send(fairness.one_look(caller, () => {
     state_before(database.read(request, state => history.find(state, caller, id)), point.before)
-  })
+  }))
 }
 
 fn state_before(found: History, number: EntryNumber) -> Response {

@@ -1,14 +1,13 @@
-// Looks into the slowest batch in every way, on the built server. Running its lines again takes
-// more CPU time than a request usually gets.
+// Looks into batches of slow calls, on the built server. The scripts in test/ and slow/ choose
+// their sizes.
 import json
-import ./support/service { Operator, operator, slow_file, start, stop }
+import ./service { Operator, operator, slow_file, start, stop }
 
-const entries = 1_000_000
 const a = "build-agent-00000000000000000001"
 const b = "build-agent-00000000000000000002"
 
 // Follows each link on the batch's last page, and returns what each one gave, by its label.
-fn follow_links(ann: Operator, id: Str) -> Map<Text, Text> {
+fn follow_links(ann: Operator, id: Str, entries: Int) -> Map<Text, Text> {
   var found = Map<Text, Text>()
   for tag in ann.get("/ui/batches/{id}?after={entries - 1}").split_text("<a href='").list()[1..] {
     (href, rest) = tag.cut_text("'>")
@@ -21,8 +20,8 @@ fn follow_links(ann: Operator, id: Str) -> Map<Text, Text> {
   found
 }
 
-fn every_link_works(ann: Operator, id: Str) {
-  page = follow_links(ann, id).get("State before") else panic("the last row has no link")
+fn every_link_works(ann: Operator, id: Str, entries: Int) {
+  page = follow_links(ann, id, entries).get("State before") else panic("the last row has no link")
   if not page.contains("before entry {entries}<")
       or not page.contains(">wrong_state<")
       or page.count("<td>stopped</td>") != 2
@@ -32,10 +31,10 @@ fn every_link_works(ann: Operator, id: Str) {
   }
 }
 
-fn every_other_look_works(ann: Operator, id: Str) {
+fn every_other_look_works(ann: Operator, id: Str, entries: Int) {
   last = ann.entries("/batches/{id}/entries?status=wrong_state&about={b}&after={entries - 1}")
   comparison = json.parse(ann.get("/batches/{id}/compare/{id}"))
-  if last.matching != 991_806
+  if last.matching != entries - 8194
       or last.entries.size != 1
       or comparison.at("different_entries").int() != 0
       or not ann.get("/ui/compare?left={id}&right={id}").contains("differ at 0 entries") {
@@ -49,17 +48,17 @@ fn every_other_look_works(ann: Operator, id: Str) {
   }
 }
 
-fn main() {
+pub fn look_in_every_way(entries: Int) {
   server = start("4G")
   ann = operator("ann", "red")
   id = ann.run(slow_file(a, b, entries))
   summary = json.parse(ann.get("/batches/{id}"))
   if summary.at("tally").at("ok").int() != 8194
-      or summary.at("tally").at("failed").int() != 991_806 {
+      or summary.at("tally").at("failed").int() != entries - 8194 {
     panic("the counts are wrong")
   }
 
-  every_link_works(ann, id)
-  every_other_look_works(ann, id)
+  every_link_works(ann, id, entries)
+  every_other_look_works(ann, id, entries)
   stop(server)
 }
