@@ -1,6 +1,7 @@
 // Looks into batches of slow calls, on the built server. The scripts in test/ and slow/ choose
 // their sizes.
 import json
+import tasks
 import ./service { Operator, operator, slow_file, start, stop }
 
 const a = "build-agent-00000000000000000001"
@@ -40,11 +41,28 @@ fn every_other_look_works(ann: Operator, id: Str, entries: Int) {
       or not ann.get("/ui/compare?left={id}&right={id}").contains("differ at 0 entries") {
     panic("a look is wrong")
   }
+}
 
-  // A call that's refused changes nothing.
-  if ann.try_get("/batches/{id}/state?after={entries - 1}").body
-      != ann.get("/batches/{id}/state").bytes {
+// The last call is refused, so the state before it is the final one.
+fn find_late_state(by: Operator, id: Str, entries: Int) {
+  if by.try_get("/batches/{id}/state?after={entries - 1}").body
+      != by.get("/batches/{id}/state").bytes {
     panic("the state before the last entry is wrong")
+  }
+}
+
+// Gets the page and the entries of a one-line batch, over and over for a few seconds.
+fn keep_reading(by: Operator) {
+  id = by.run("create_disk d 1")
+  paths: List<Url> = ["/ui/batches/{id}", "/batches/{id}/entries"]
+  for _ in 0..15 {
+    _ = tasks.sleep(200ms)
+    for path in paths {
+      began = Clock.monotonic()
+      if not by.get(path).contains("create_disk d 1") { panic("a one-line batch is shown wrong") }
+      took = Clock.monotonic() - began
+      if took >= 2s { panic("a look at a one-line batch took {took}") }
+    }
   }
 }
 
@@ -58,7 +76,22 @@ pub fn look_in_every_way(entries: Int) {
     panic("the counts are wrong")
   }
 
-  every_link_works(ann, id, entries)
   every_other_look_works(ann, id, entries)
+  teammate = operator("al", "red")
+  _ = tasks.all(() => keep_reading(teammate), () => every_link_works(ann, id, entries))
+  _ = tasks.all(() => keep_reading(teammate), () => find_late_state(ann, id, entries))
+  stop(server)
+}
+
+// A server this small finds only two states at a time.
+pub fn read_while_two_teams_find_states(entries: Int) {
+  server = start("128M", "two_teams")
+  (teams, cy) = ([operator("ann", "red"), operator("bo", "blue")], operator("cy", "green"))
+  ids = tasks.map(teams, by => by.run(slow_file("a", "b", entries)))
+  _ = tasks.all(
+    () => keep_reading(cy),
+    () => tasks.each_index(teams.size, at => find_late_state(teams[at], ids[at], entries)),
+  )
+
   stop(server)
 }
