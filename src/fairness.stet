@@ -4,6 +4,7 @@ import error
 import server/http
 import server/slots
 import ./access { Operator }
+import ./hypervisor
 import ./room { Memory }
 import ./state { database }
 
@@ -22,6 +23,9 @@ const longest_wait = 30s
 
 // Runs a look into a batch, once its team has no other under way and there's the memory for it.
 pub fn one_look<R: Owned>(caller: Operator, look: fn() -> R fails error.Error) -> R {
+  // A batch's page needs one of these places, so none is held while calls are run.
+  claim never uses hypervisor.Hypervisor.apply
+
   viewer = access.viewer_for(database.state(), caller)
   in_line(viewer.team(), room.looks_at_once(Memory.limit()), look)
 }

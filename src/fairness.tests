@@ -1,4 +1,5 @@
 // Teams looking into their batches at the same time. test/looks.stet has real loads.
+import json
 import sim
 import tasks
 import server/scenarios
@@ -64,6 +65,36 @@ test "a look into a batch that's deleted meanwhile gets its answer, or 404 by it
       expect others.all(reply => reply.status() == 503 and reply.header("retry-after") == "1")
       expect ann.get(look).status() == 404
     }
+  })
+}
+
+// Makes the only batch's upload hang when it's read, which stands for calls that are slow to run.
+fn stall_upload() {
+  [stored] = scenarios.stored_rows("batches") else panic("there's one batch")
+  blob = json.parse(stored.value).at("row").at("upload").at("blob").at("blob$").text()
+  scenarios.set_disk_fault(:stalled("data/blobs/{blob}"))
+}
+
+test "no other look waits for earlier states, however many a teammate has asked for"
+    with scenarios {
+  with_server(() => {
+    (ann, al) = (operator("ann", "red"), operator("al", "red"))
+    slow = run_batch(ann, sample)
+    state = each("{slow}/state?after=4", "/ui{slow}/state?before=5")
+    (answer, asked) = (ann.get(state).body, each(1, 40))
+    stall_upload()
+    others = looks_at(run_batch(al, sample)).filter(path => not path.contains("/state?"))
+    (replies, _) = tasks.all(
+      () => tasks.map_index(asked, max_tasks: asked, _ => ann.get(state)),
+      () => {
+        scenarios.wait(1s)
+        for path in others { expect al.with_timeout(2s).get(path).end is :status(200) }
+        scenarios.set_disk_fault(:ok)
+      },
+    )
+
+    expect replies.count(reply => reply.body == answer) == min(asked, 32)
+    expect replies.count(reply => reply.status() == 429) == max(asked - 32, 0)
   })
 }
 
