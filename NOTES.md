@@ -30,6 +30,7 @@
 14. Nothing that's written in a comment is ever run.
 15. Anyone whose sign-up is accepted can be put in a team.
 16. A batch that's already stored keeps its results, its matches and its earlier states.
+17. A batch's page and its entries don't wait for earlier states to be found, whoever asked for those.
 
 ## Other rules
 - Each batch starts on an empty hypervisor of its own, so a replay gives the same results.
@@ -73,9 +74,10 @@
   only one batch has that entry. The page's form offers only the 50 batches that are listed with it.
 - Looking into a batch, for its entries, a comparison or an earlier state, changes nothing, counts
   against no quota, and works while uploads are refused for room.
-- A team has one look under way at a time, so its own long one holds up its others, and its running
-  batches' pages. The server has one for each 64 MiB of its memory limit, and at least two. A look
-  gets 429 `try_again` after 30 s of waiting for either, or at once if its team has 32 open.
+- Looks are of two kinds, which don't wait for each other: earlier states, and all the rest. Of each
+  kind, a team has one under way at a time, and the server has one for each 64 MiB of its memory
+  limit, and at least two. A look gets 429 `try_again` after 30 s of waiting for either, or at once if
+  its team has 32 of its kind open.
 - A look whose batch is deleted under it may get 503, and then gets 404 when it's tried again.
 - A call's 200 characters are Unicode code points, counted after bad bytes have become U+FFFD.
 - An empty `after` on `/state` gets 400, since it isn't a filter or a whole number. An N that's too

@@ -125,8 +125,9 @@ A finished batch's page has the same filters, a link to its first failure, and a
 the state just before that entry.
 
 Calls are read back from the uploaded file, and an earlier state is found by running its lines again,
-so an answer can take as long as the batch did. A team's requests for those go one at a time. If too
-many are waiting, some get 429 `try_again`.
+so that can take as long as the batch did. A team's requests for earlier states go one at a time. So
+do its requests for batch pages, entries and comparisons, but those never wait for an earlier state.
+If too many are waiting, some get 429 `try_again`.
 
 ## Memory
 
@@ -150,8 +151,8 @@ that's over a quarter of the limit gets 413, since the server won't read it.
 
 The rest of the limit is for requests, for the turns' own work and for accounts, which aren't
 counted. If that runs out while an upload is being saved, its file can stay until the next start.
-Looking into a batch takes up to about 12 MiB, and the server does one for each 64 MiB of the limit
-at a time.
+Finding an earlier state takes up to about 12 MiB, and any other look into a batch about half that.
+The server does one of each at a time for each 64 MiB of the limit.
 Lowering the limit can stop accepted batches until some are deleted.
 
 ## What's checked
@@ -236,7 +237,9 @@ request, the store and the files, is only tested. So is writing a state out as J
   right one. Also that looking into a batch works on data that the earlier program stored.
 - That teams who look into their batches don't hold up another, on the built server with 128M and
   256M. It's proved that an upload's lines are only read back inside the helper that gives a team one
-  look at a time.
+  look of each kind at a time.
+- That a batch's page and entries don't wait for earlier states, a teammate's or other teams'. It's
+  proved that no call is run inside the helper that gives those requests their places.
 - That whoever signs up can be put in a team, and that an email address gets no account.
 - That someone in no team is refused before their upload is read.
 - That each route keeps teams apart, and gives no sign of another team's batch, beyond that the server

@@ -21,18 +21,29 @@ pub const long_look = http.Options { time_limit: 30m }
 const open_looks = slots.Limit { name: "open looks", max_per_key: 32 }
 const longest_wait = 30s
 
-// Runs a look into a batch, once its team has no other under way and there's the memory for it.
+// A replay runs a batch's lines again, so it can take as long as the batch did. Each kind has its
+// own lines and places, so that nothing else waits for one.
+type Kind = reading | replay
+
+// Reads through a batch, once its team has no other such look under way and there's a place for it.
 pub fn one_look<R: Owned>(caller: Operator, look: fn() -> R fails error.Error) -> R {
   // A batch's page needs one of these places, so none is held while calls are run.
   claim never uses hypervisor.Hypervisor.apply
 
-  viewer = access.viewer_for(database.state(), caller)
-  in_line(viewer.team(), room.looks_at_once(Memory.limit()), look)
+  in_line(:reading, team_of(caller), room.looks_at_once(Memory.limit()), look)
 }
 
-fn in_line<R>(team: Str, at_once: Int, look: fn() -> R fails error.Error) -> R {
-  slots.try_run(open_looks, team, () => {
-    when_free("look of {team}", 1, () => when_free("looks", at_once, look))
+// The same for a look that finds an earlier state.
+pub fn one_replay<R: Owned>(caller: Operator, look: fn() -> R fails error.Error) -> R {
+  in_line(:replay, team_of(caller), room.looks_at_once(Memory.limit()), look)
+}
+
+fn team_of(caller: Operator) -> Text { copy access.viewer_for(database.state(), caller).team() }
+
+fn in_line<R>(kind: Kind, team: Str, at_once: Int, look: fn() -> R fails error.Error) -> R {
+  line = "{kind} of {team}"
+  slots.try_run(open_looks, line, () => {
+    when_free(line, 1, () => when_free(kind.name, at_once, look))
   }) else fail try_again()
 }
 

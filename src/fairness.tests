@@ -1,5 +1,4 @@
 // Teams looking into their batches at the same time. test/looks.stet has real loads.
-import json
 import sim
 import tasks
 import server/scenarios
@@ -68,44 +67,39 @@ test "a look into a batch that's deleted meanwhile gets its answer, or 404 by it
   })
 }
 
-// Makes the only batch's upload hang when it's read, which stands for calls that are slow to run.
-fn stall_upload() {
-  [stored] = scenarios.stored_rows("batches") else panic("there's one batch")
-  blob = json.parse(stored.value).at("row").at("upload").at("blob").at("blob$").text()
-  scenarios.set_disk_fault(:stalled("data/blobs/{blob}"))
-}
-
 test "no other look waits for earlier states, however many a teammate has asked for"
     with scenarios {
   with_server(() => {
     (ann, al) = (operator("ann", "red"), operator("al", "red"))
-    slow = run_batch(ann, sample)
+    others = looks_at(run_batch(al, sample)).filter(path => not path.contains("/state?"))
+
+    // Computing takes no time in a scene, but each read of a file does.
+    slow = run_batch(ann, " ".repeat(4 << 20) + sample)
     state = each("{slow}/state?after=4", "/ui{slow}/state?before=5")
     (answer, asked) = (ann.get(state).body, each(1, 40))
-    stall_upload()
-    others = looks_at(run_batch(al, sample)).filter(path => not path.contains("/state?"))
-    (replies, _) = tasks.all(
-      () => tasks.map_index(asked, max_tasks: asked, _ => ann.get(state)),
+    (replies, others_ended) = tasks.all(
+      () => tasks.map_index(asked, max_tasks: asked, _ => (ann.get(state), Clock.monotonic())),
       () => {
-        scenarios.wait(1s)
-        for path in others { expect al.with_timeout(2s).get(path).end is :status(200) }
-        scenarios.set_disk_fault(:ok)
+        scenarios.wait(20ms)
+        for path in others { expect al.get(path).status() == 200 }
+        Clock.monotonic()
       },
     )
 
-    expect replies.count(reply => reply.body == answer) == min(asked, 32)
-    expect replies.count(reply => reply.status() == 429) == max(asked - 32, 0)
+    found = replies.filter(((reply, _)) => reply.body == answer)
+    expect found.size == min(asked, 32) and found.all(((_, ended)) => ended > others_ended)
+    expect replies.count(((reply, _)) => reply.status() == 429) == asked - found.size
   })
 }
 
 // Starts a look for each of these teams, in order, and returns the second at which each one ended.
 // It's none if the look was told to try again.
-fn seconds_taken(teams: [Str], at_once: Int, each_takes: Duration) -> List<Int?> {
+fn seconds_taken(teams: [Str], at_once: Int, each_takes: Duration, kind: Kind) -> List<Int?> {
   sim.set_max_delay(0ms)
   start = Clock.monotonic()
   tasks.map_index(teams.size, max_tasks: teams.size, at => {
     _ = tasks.sleep(1ms * at)
-    in_line(teams[at], at_once, () => {
+    in_line(kind, teams[at], at_once, () => {
       _ = tasks.sleep(each_takes)
     }) catch error.Error { status: 429, .. } {
       return none
@@ -116,9 +110,23 @@ fn seconds_taken(teams: [Str], at_once: Int, each_takes: Duration) -> List<Int?>
 }
 
 test "a team's looks go one at a time, and another team's doesn't wait for them" {
-  expect seconds_taken(["red", "red", "red", "red", "blue"], 2, 12s) == [12, 24, 36, none, 12]
+  expect seconds_taken(["red", "red", "red", "red", "blue"], 2, 12s, each(Kind.all))
+    == [12, 24, 36, none, 12]
 }
 
 test "when the server's places are taken, a team waits for one look and not for a team's line" {
-  expect seconds_taken(["red", "red", "blue", "blue", "green"], 2, 10s) == [10, 20, 10, 30, 20]
+  expect seconds_taken(["red", "red", "blue", "blue", "green"], 2, 10s, each(Kind.all))
+    == [10, 20, 10, 30, 20]
+}
+
+test "replays that take all of their places hold up no other look, whichever team's it is" {
+  (replays, others) = tasks.all(
+    () => seconds_taken(["red", "blue", "green"], 2, 20s, :replay),
+    () => {
+      _ = tasks.sleep(1s)
+      seconds_taken(["red", "green"], 2, 1s, :reading)
+    },
+  )
+
+  expect replays == [20, 20, 40] and others == [1, 1]
 }

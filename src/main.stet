@@ -44,9 +44,10 @@ claim before hypervisor.Hypervisor.apply(_, _) inside fairness.giving_way { true
 claim before inventory.state_file(_) inside fairness.giving_way { true }
 claim before inventory.Inventory.new(_) inside fairness.giving_way { true }
 
-// These take memory and time by the size of a batch, so a team gets to do one at a time.
-claim before access.outcomes(_, _, _) inside fairness.one_look { true }
-claim before lines.each_part(_, _, _) inside fairness.one_look { true }
+// These take memory and time by the size of a batch, so a team gets to do one of each kind at a
+// time.
+claim before access.outcomes(_, _, _) inside fairness.in_line { true }
+claim before lines.each_part(_, _, _) inside fairness.in_line { true }
 
 fn add_routes(edit router: http.Router<Text>) {
   accounts.add_routes(edit router)

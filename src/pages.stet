@@ -267,7 +267,7 @@ type EntryNumber = Int where 1 <= it <= max_entries
 data Point is http.Query { before: EntryNumber }
 
 fn state_page(caller: Operator, edit out: http.Stream, request: Request, id: Str, point: Point) {
-  out.send(fairness.one_look(caller, () => {
+  out.send(fairness.one_replay(caller, () => {
     state_before(database.read(request, state => history.find(state, caller, id)), point.before)
   }))
 }

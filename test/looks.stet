@@ -96,6 +96,11 @@ fn several_teams_take_the_largest_looks() {
     ].list()
   })
 
+  // Each kind of look has its own places, and there has to be room for them all on a full server.
+  for by in teams {
+    while by.try_upload("\n".repeat(1_000_000)) is :accepted(_) { _ = by.wait_for_all() }
+  }
+
   _ = tasks.all(
     () => tasks.each_index(teams.size, at => keep_looking(teams[at], looks[at], 40)),
     () => run_small_batches(bo),
