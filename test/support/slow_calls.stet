@@ -95,3 +95,22 @@ pub fn read_while_two_teams_find_states(entries: Int) {
 
   stop(server)
 }
+
+// A server this small has 384 places for long requests, and a request that's waiting holds one.
+pub fn read_while_many_states_wait() {
+  server = start("128M", "many_teams")
+  (teams, teammate) = (List.filled_by(16, at => operator("op{at}", "t{at}")), operator("al", "t0"))
+  ids = teams.map(by => by.run(slow_file("a", "b", 14_000)))
+  answer = teams[0].get("/batches/{ids[0]}/state")
+  asked = 32 * teams.size
+  _ = tasks.all(
+    () => keep_reading(teammate),
+    () => tasks.each_index(asked, max_tasks: asked, at => {
+      _ = tasks.sleep(2ms * at)
+      reply = teams[at % teams.size].try_get("/batches/{ids[at % teams.size]}/state?after=13999")
+      if reply.status != 429 and reply.body != answer.bytes { panic("a state got {reply.status}") }
+    }),
+  )
+
+  stop(server)
+}
