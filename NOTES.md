@@ -78,6 +78,8 @@
   kind, a team has one under way at a time, and the server has one for each 64 MiB of its memory
   limit, and at least two. A look gets 429 `try_again` after 30 s of waiting for either, or at once if
   its team has 32 of its kind open.
+- Besides one for each team, open requests for earlier states may hold only half of the server's
+  places for long requests, which is 192 at 128M. Any more get 429 `try_again` at once.
 - A look whose batch is deleted under it may get 503, and then gets 404 when it's tried again.
 - A call's 200 characters are Unicode code points, counted after bad bytes have become U+FFFD.
 - An empty `after` on `/state` gets 400, since it isn't a filter or a whole number. An N that's too

@@ -35,7 +35,19 @@ pub fn one_look<R: Owned>(caller: Operator, look: fn() -> R fails error.Error) -
 
 // The same for a look that finds an earlier state.
 pub fn one_replay<R: Owned>(caller: Operator, look: fn() -> R fails error.Error) -> R {
-  in_line(:replay, team_of(caller), room.looks_at_once(Memory.limit()), look)
+  team = team_of(caller)
+  capacity = http.capacity() else panic("the server is running")
+  within_share(team, capacity.max_long_running / 2, () => {
+    in_line(:replay, team, room.looks_at_once(Memory.limit()), look)
+  })
+}
+
+// Many teams' waiting replays could hold all of the server's places for long requests, which pages
+// need too. So each team has one to itself, and any more come from what they all share.
+fn within_share<R>(team: Str, to_share: Int, replay: fn() -> R fails error.Error) -> R {
+  slots.try_run(slots.Limit { name: "own replay", max_per_key: 1 }, team, replay)
+    else slots.try_run(slots.Limit { name: "shared replays", max_per_key: to_share }, "", replay)
+    else fail try_again()
 }
 
 fn team_of(caller: Operator) -> Text { copy access.viewer_for(database.state(), caller).team() }

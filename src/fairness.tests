@@ -130,3 +130,20 @@ test "replays that take all of their places hold up no other look, whichever tea
 
   expect replays == [20, 20, 40] and others == [1, 1]
 }
+
+test "once the shared places for replays are taken, each team still has one of its own" {
+  sim.set_max_delay(0ms)
+  teams = ["red", "red", "blue", "red", "blue", "green", "green"]
+  were_run = tasks.map_index(teams.size, max_tasks: teams.size, at => {
+    _ = tasks.sleep(1ms * at)
+    within_share(
+      teams[at],
+      2,
+      () => tasks.sleep(1s) is :woke,
+    ) catch error.Error { status: 429, .. } {
+      false
+    }
+  })
+
+  expect were_run == [true, true, true, true, false, true, false]
+}
