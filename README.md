@@ -231,8 +231,7 @@ request, the store and the files, is only tested. So is writing a state out as J
   no file.
 - That a batch of slow calls doesn't hold another team to its pace. It's proved that lines are parsed
   and calls are applied only inside the helper that lets other work run meanwhile.
-- That each way of looking into a batch works on the slowest calls, on the built server. The gate
-  tries 250,000 of them, and slow/slow_calls.stet a million.
+- That each way of looking into a batch works on a million of the slowest calls, on the built server.
 - That an entry is shown with its own line, however long that is, and that the first failure is the
   right one. Also that looking into a batch works on data that the earlier program stored.
 - That teams who look into their batches don't hold up another, on the built server with 128M and

@@ -1,5 +1,19 @@
-// In the development build that the gate uses, each of these states takes well over 2 s to find.
-// slow/slow_calls.stet has larger batches.
-import ./support/slow_calls
+// Two teams take both of the smallest server's places for finding states, which mustn't hold up a
+// third team's page.
+import tasks
+import ./support/service { operator, start, stop }
+import ./support/slow_calls { find_late_state, keep_reading, slow_file }
 
-fn main() { slow_calls.read_while_two_teams_find_states(100_000) }
+const entries = 400_000
+
+fn main() {
+  server = start("128M")
+  (teams, cy) = ([operator("ann", "red"), operator("bo", "blue")], operator("cy", "green"))
+  ids = teams.map(by => by.run(slow_file("a", "b", entries)))
+  _ = tasks.all(
+    () => keep_reading(cy),
+    () => tasks.each_index(teams.size, at => find_late_state(teams[at], ids[at], entries)),
+  )
+
+  stop(server)
+}

@@ -187,13 +187,3 @@ pub fn full_hypervisor() -> Text {
   for disk in 0..4096 { file.add("create_disk {disk.zero_pad(32)} 1\n") }
   file
 }
-
-// After its first 8,194 lines, each is refused, but only once it has looked through every disk.
-pub fn slow_file(a: Str, b: Str, entries: Int) -> Text {
-  var file = "create_machine {a} 16\ncreate_machine {b} 16\n"
-  for at in 0..4096 {
-    file.add("create_disk d{at} 1\nattach_disk {if at < 4095 { a } else { b }} d{at}\n")
-  }
-
-  file + "delete_machine {b}\n".repeat(entries - 8194)
-}
