@@ -1,9 +1,7 @@
 # Notes
 
 ## Open questions
-- Should a comment or a blank line that follows a stop-on-error batch's failure be `ok`? The ticket
-  for comments says that it's `ok` in either mode, but SPEC.md and rule 2 say that every entry after
-  the failure is skipped. Rule 2 is kept, so it's `skipped`.
+None.
 
 ## What must always hold
 1. My result file has exactly one line for each entry that I uploaded, in my order, even if the
@@ -37,7 +35,8 @@
 - A parse error is a failure, so it stops a stop-on-error batch. After a batch has stopped, a line
   that doesn't parse is skipped, like any other.
 - Every line is an entry, so line N of the results is about line N of the upload. One with nothing
-  but spaces, tabs or a comment is `ok`, "Nothing to run", unless it's skipped.
+  but spaces, tabs or a comment is `ok`, "Nothing to run". After a stop-on-error batch's failure it's
+  `skipped`.
 - A batch keeps the rules that it was accepted under, even if it hadn't finished. In an older one, a
   CR is ignored only if it's last on its line. In one from before there were comments, a blank line is
   also a parse error, and `#` is part of a word. That goes for its `about` filter and its earlier
@@ -55,7 +54,8 @@
 - A wrapped upload gets 415 even if it repeats an idempotency key, and leaves a new key unused. A bad
   query's 400 and a 413 for its bytes come first. An empty Content-Encoding counts as none.
 - A file with CR line ends gets its 400 next, before its key, the quotas or the room are looked at. So
-  it does even if it repeats the key of a batch that was accepted before there was that rule.
+  it does even if it repeats the key of a batch that was accepted before there was that rule. A
+  lone line with a CR, a comment after that and no LF counts as such a file.
 - Quotas are checked at an upload, without counting that upload. So a team can go over by one
   upload, and by the results of its unfinished batches, which are always saved. Those can be
   several GiB.

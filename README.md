@@ -223,7 +223,8 @@ request, the store and the files, is only tested. So is writing a state out as J
 **Only tested,** besides what's named above:
 - Which reason a refused call gets when several are true.
 - That a new upload is read by the newest rules, and that an older batch keeps its own, finished or
-  not. So is which CRs are ignored.
+  not.
+- Which CRs are ignored.
 - That an accepted batch gets run, even after a crash or a full disk, and that turns are fair, with
   up to 12 busy teams on the four workers.
 - That the estimate is enough, on the built server with 128M to 2G, under floods of uploads and kills.
