@@ -1,4 +1,4 @@
-// Scenes of people signing up under unusual names.
+// Scenes of people signing up under unusual names, and logging out.
 import json
 import server/scenarios { Reply, TestClient, anonymous, as_user }
 import ./main
@@ -62,5 +62,15 @@ test "whoever signs up under a short name can be put in a team, or else has no a
         expect enter("/login", name).status() == if name.is_blank() { 400 } else { 401 }
       }
     }
+  })
+}
+
+test "logging out ends just that session" {
+  with_server(() => {
+    expect_can_work("ann", enter("/join", "ann"))
+    first = as_user("first").with_login(enter("/login", "ann"))
+    second = as_user("second").with_login(enter("/login", "ann"))
+    expect first.post("/logout", "").status() == 204
+    expect first.get("/batches").status() == 401 and second.get("/batches").status() == 200
   })
 }

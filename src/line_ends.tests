@@ -54,6 +54,23 @@ test "a file's last byte may be a CR, and one with any LF is split only at LFs" 
   })
 }
 
+test "a lone line with a comment after its CR needs an LF" {
+  with_server(() => {
+    ann = operator("ann", "red")
+    line = "create_machine web 512\r # c"
+    expect_refused(ann, try_upload(ann, "continue", line))
+    expect results(ann, try_upload(ann, "continue", "{line}\n")) == "1\t0\tok\tDone\n"
+  })
+}
+
+test "a byte order mark may follow any line's end" {
+  with_server(() => {
+    ann = operator("ann", "red")
+    path = run_batch(ann, "create_machine web 512\n\u{FEFF}start_machine web\n")
+    expect ann.get("{path}/results").body == "1\t0\tok\tDone\n2\t0\tok\tDone\n"
+  })
+}
+
 const some_lines: List<Str> = ["", "# Setup", "create_machine a 64 # small", "start_machine a"]
 
 type Choices = List<u8> where 1 <= it.size <= 5

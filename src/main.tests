@@ -4,9 +4,16 @@ import server/access_test { Customer }
 import server/request_search
 import server/scenarios
 import server/two_worlds
-import ./scenes { admin, operator, set_team, sign_up, try_upload, upload }
+import ./scenes { admin, operator, set_team, short_sample, sign_up, try_upload, upload }
 
 fn with_server(scenario: fn()) { scenarios.run(main, settings: scenes.settings, scenario) }
+
+test "anyone can ask whether the server is up, with no cookie" with scenarios {
+  with_server(() => {
+    health = scenarios.anonymous().get("/healthz")
+    expect health.status() == 200 and health.body == "ok"
+  })
+}
 
 test "only an admin puts an operator in a team" with scenarios {
   with_server(() => {
@@ -78,6 +85,26 @@ test "an upload that's repeated with its idempotency key is saved once" with sce
     expect try_upload(ann, "continue", "b").text_at("error") == "key_reused"
     expect try_upload(ann, "stop_on_error", "a").text_at("error") == "key_reused"
     expect ann.get("/batches").int_at("batches.size") == 1
+  })
+}
+
+test "a key is one operator's, for an upload of one name, until its batch is deleted"
+    with scenarios {
+  with_server(() => {
+    ann = operator("ann", "red").with_header("idempotency-key", "k")
+    al = operator("al", "red").with_header("idempotency-key", "k")
+    (as_one, as_two) = ("/batches?mode=continue&name=one", "/batches?mode=continue&name=two")
+    first = ann.post(as_one, short_sample, :text).text_at("id")
+    renamed = ann.post(as_two, short_sample, :text)
+    expect renamed.status() == 409 and renamed.text_at("error") == "key_reused"
+
+    teammates = al.post(as_one, short_sample, :text)
+    expect teammates.status() == 201 and teammates.text_at("id") != first
+
+    expect ann.delete("/batches/{first}").status() == 204
+    again = ann.post(as_two, short_sample, :text)
+    expect again.status() == 201 and again.text_at("id") != first
+    expect again.text_at("id") != teammates.text_at("id")
   })
 }
 

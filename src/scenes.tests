@@ -68,6 +68,9 @@ pub const sample = """
   stop_machine web
   """
 
+// In continue mode, entry 2 is not_found and the others are ok.
+pub const short_sample = "create_machine web 512\nstart_machine db\nstart_machine web\n"
+
 // Uploads a batch, waits for it to finish, and returns its path.
 pub fn run_batch(client: TestClient, contents: Str, mode: Str = "continue") -> Text {
   path = upload(client, mode, contents)
