@@ -11,7 +11,7 @@ const admin_name = "root@example.com"
 // Logging in trims a name, so a shared password would let "a " into the account of "a".
 fn password(name: Str) -> Text { "the password of <{name}>" }
 
-fn with_server(scene: fn()) {
+fn with_email_admin(scene: fn()) {
   settings: List<Text> = ["ADMIN_NAME={admin_name}", "ADMIN_PASSWORD={password(admin_name)}"]
   scenarios.run(main.main, settings: settings, scene)
 }
@@ -27,7 +27,7 @@ fn expect_can_work(name: Str, joined: Reply) {
 }
 
 test "an email address is refused as a name, and gets no account" {
-  with_server(() => {
+  with_email_admin(() => {
     for name in ["ann@example.com", "a@b", "cy@", "@cy@", "é@"] {
       reply = enter("/join", name)
       expect reply.status() == 400 and reply.text_at("error") == "bad_name"
@@ -40,7 +40,7 @@ test "an email address is refused as a name, and gets no account" {
 }
 
 test "a name may have a dot or begin with @, and the admin's may be an email address" {
-  with_server(() => {
+  with_email_admin(() => {
     for name in ["ann.lee", "@cy"] { expect_can_work(name, enter("/join", name)) }
   })
 }
@@ -52,7 +52,7 @@ test "whoever signs up under a short name can be put in a team, or else has no a
   chars = name_chars.char_list()
   first = "{each(chars)}"
   pairs = chars.map(char => "{first}{char}")
-  with_server(() => {
+  with_email_admin(() => {
     for name in [first].list() + pairs + pairs.flat_map(pair => chars.map(char => "{pair}{char}")) {
       joined = enter("/join", name)
       if joined.status() == 200 {
@@ -66,7 +66,7 @@ test "whoever signs up under a short name can be put in a team, or else has no a
 }
 
 test "logging out ends just that session" {
-  with_server(() => {
+  with_email_admin(() => {
     expect_can_work("ann", enter("/join", "ann"))
     first = as_user("first").with_login(enter("/login", "ann"))
     second = as_user("second").with_login(enter("/login", "ann"))

@@ -1,11 +1,8 @@
 // Scenes of operators listing and downloading their team's batches.
 import server/scenarios
-import ./main
-import ./scenes { admin, operator, run_batch, set_team, short_sample }
+import ./scenes { admin, operator, run_batch, set_team, short_sample, with_server }
 
 with scenarios
-
-fn with_server(scene: fn()) { scenarios.run(main.main, settings: scenes.settings, scene) }
 
 test "each of a batch's files is an attachment of its own type, but an earlier state isn't one" {
   with_server(() => {

@@ -1,13 +1,11 @@
 // Scenes of batch files that have comments and blank lines.
 import json
 import server/scenarios { TestClient }
-import ./main
+import /test/support/states { empty_state, just_web }
 import ./outcomes { Entry }
-import ./scenes { finished, operator, run_batch }
+import ./scenes { accepted, finished, operator, run_batch, with_server }
 
 with scenarios
-
-fn with_server(scene: fn()) { scenarios.run(main.main, settings: scenes.settings, scene) }
 
 fn entries(client: TestClient, path: Str, query: Str = "") -> List<Entry> {
   json.decode<List<Entry>>(client.get("{path}/entries?{query}").json_at("entries"))
@@ -17,25 +15,13 @@ fn numbers_about(client: TestClient, path: Str, name: Str) -> List<Int> {
   entries(client, path, "about={name}").map(entry => entry.entry)
 }
 
-// Returns the result file's lines, without their numbers.
-fn results(client: TestClient, path: Str) -> List<Text> {
+fn unnumbered_results(client: TestClient, path: Str) -> List<Text> {
   client.get("{path}/results").body.lines().map(line => copy line.cut('\t').1 else "")
 }
 
 const done = "0\tok\tDone"
 const nothing = "0\tok\tNothing to run"
 const skipped = "1\tskipped\tAn earlier entry failed"
-
-const no_machines = `{"used_memory_mib":0,"machines":[],"disks":[]}` + "\n"
-
-fn just_web(mib: Int, is_running: Bool) -> Text {
-  `{"used_memory_mib":`
-    + "{if is_running { mib } else { 0 }},"
-    + `"machines":[{"name":"web","memory_mib":`
-    + "{mib},\"running\":{is_running},"
-    + `"snapshots":[]}],"disks":[]}`
-    + "\n"
-}
 
 const roll_out = """
   # Roll-out of web
@@ -49,7 +35,7 @@ test "comments and blank lines are ok, and don't stop a batch" {
   with_server(() => {
     ann = operator("ann", "red")
     path = run_batch(ann, roll_out, "stop_on_error")
-    expect results(ann, path) == [nothing, nothing, done, nothing, done]
+    expect unnumbered_results(ann, path) == [nothing, nothing, done, nothing, done]
     expect ann.get(path).json_at("tally") == `{"ok":5,"failed":0,"skipped":0}`
     expect ann.get(path).json_at("first_failure") == "null"
     expect ann.get("{path}/state").body == just_web(512, is_running: true)
@@ -65,7 +51,7 @@ test "a comment is shown with its entry, but no filter or earlier state heeds it
     expect numbers_about(ann, path, "db") == [] and numbers_about(ann, path, "small") == []
     expect entries(ann, path, "status=ok").size == 5 and entries(ann, path, "status=failed") == []
 
-    expect ann.get("{path}/state?after=2").body == no_machines
+    expect ann.get("{path}/state?after=2").body == empty_state
     for after in [3, 4] {
       expect ann.get("{path}/state?after={after}").body == just_web(512, is_running: false)
     }
@@ -88,7 +74,7 @@ test "a call ends at its comment, and a # inside a word isn't one" {
       stop_machine web # not running
       #start_machine web
       """)
-    expect results(ann, path) == [
+    expect unnumbered_results(ann, path) == [
       done,
       "2\tparse_error\tA name is 1 to 32 letters, digits or ._-",
       "2\tparse_error\tAn argument is missing",
@@ -106,10 +92,10 @@ test "a call with a comment can stop a batch, and then even comments are skipped
     (more, skips) = each(("", 1), ("\n# Later\n\n", 3))
     file = "# Setup\nstart_machine web # too early\ncreate_machine web 512{more}"
     path = run_batch(ann, file, "stop_on_error")
-    expect results(ann, path).join("\n")
+    expect unnumbered_results(ann, path).join("\n")
       == "{nothing}\n3\tnot_found\tThere is no such machine" + "\n{skipped}".repeat(skips)
     expect ann.get(path).int_at("first_failure") == 2
-    expect ann.get("{path}/state").body == no_machines
+    expect ann.get("{path}/state").body == empty_state
   })
 }
 
@@ -121,9 +107,9 @@ test "a comment may follow a byte order mark, and have any bytes and any length"
       [0xFF],
       "\nstart_machine web #{"x".repeat(100_000)}",
     ])
-    path = "/batches/{ann.call_with_bytes("POST", "/batches?mode=continue", file).text_at("id")}"
+    path = accepted(ann.call_with_bytes("POST", "/batches?mode=continue", file))
     _ = finished(ann, path)
-    expect results(ann, path) == [nothing, nothing, done, done]
+    expect unnumbered_results(ann, path) == [nothing, nothing, done, done]
     expect entries(ann, path).map(entry => entry.call_cut) == [false, false, false, true]
     expect numbers_about(ann, path, "web") == [3, 4]
     for query in ["", "?after=4"] {
@@ -158,7 +144,7 @@ test "a CR is ignored if only spaces, tabs or a comment follow it" {
       set_memory web 1024\r \n
       """
     path = run_batch(ann, file)
-    expect results(ann, path) == [nothing, done, nothing, done, done]
+    expect unnumbered_results(ann, path) == [nothing, done, nothing, done, done]
     expect entries(ann, path).map(entry => "{entry.call}\n").join("") == file
     expect numbers_about(ann, path, "web") == [2, 4, 5]
     expect ann.get("{path}/state?after=2").body == just_web(512, is_running: false)
@@ -174,11 +160,11 @@ test "any other CR is an ordinary byte, so it neither begins nor ends a comment"
       create_machine web\r 512
       # old\rcreate_machine db 512\n
       """)
-    expect results(ann, path) == [
+    expect unnumbered_results(ann, path) == [
       "2\tparse_error\tMemory is 16 to 1048576 MiB",
       "2\tparse_error\tA name is 1 to 32 letters, digits or ._-",
       nothing,
     ]
-    expect ann.get("{path}/state").body == no_machines
+    expect ann.get("{path}/state").body == empty_state
   })
 }

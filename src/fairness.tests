@@ -2,10 +2,7 @@
 import sim
 import tasks
 import server/scenarios
-import ./main
-import ./scenes { operator, run_batch, sample, wide }
-
-fn with_server(scene: fn()) { scenarios.run(main.main, settings: scenes.settings, scene) }
+import ./scenes { operator, run_batch, sample, wide, with_server }
 
 // Each kind of look into a batch.
 fn looks_at(path: Str) -> List<Text> {

@@ -1,18 +1,8 @@
 // Scenes of uploads whose lines end in LF, in CRLF or in a bare CR.
 import server/scenarios { Reply, TestClient, count_files_containing }
-import ./main
-import ./scenes { finished, operator, run_batch, sign_up, try_upload }
+import ./scenes { operator, results_of, run_batch, sign_up, try_upload, with_server }
 
 with scenarios
-
-fn with_server(scene: fn()) { scenarios.run(main.main, settings: scenes.settings, scene) }
-
-fn results(by: TestClient, reply: Reply) -> Text {
-  expect reply.status() == 201
-  path = "/batches/{reply.text_at("id")}"
-  _ = finished(by, path)
-  by.get("{path}/results").body
-}
 
 fn expect_refused(by: TestClient, reply: Reply) {
   expect reply.status() == 400 and reply.text_at("error") == "cr_line_ends"
@@ -26,7 +16,7 @@ test "a file whose lines end in CR is refused, and its key can then be used with
     ann = operator("ann", "red").with_header("idempotency-key", "k")
     file = "# Setup\rcreate_machine web 512\rstart_machine nope\r"
     expect_refused(ann, try_upload(ann, each("continue", "stop_on_error"), file))
-    expect results(ann, try_upload(ann, "continue", file.replace("\r", "\n")))
+    expect results_of(ann, try_upload(ann, "continue", file.replace("\r", "\n")))
       == "1\t0\tok\tNothing to run\n2\t0\tok\tDone\n3\t3\tnot_found\tThere is no such machine\n"
     expect try_upload(ann, "continue", file).text_at("error") == "cr_line_ends"
   })
@@ -46,10 +36,10 @@ test "no team, a bad query and a wrapped upload are each refused before CR line 
 test "a file's last byte may be a CR, and one with any LF is split only at LFs" {
   with_server(() => {
     ann = operator("ann", "red")
-    expect results(ann, try_upload(ann, "continue", "create_machine web 512\r"))
+    expect results_of(ann, try_upload(ann, "continue", "create_machine web 512\r"))
       == "1\t0\tok\tDone\n"
     for file in ["\r", "# Setup\rstart_machine nope\r\n"] {
-      expect results(ann, try_upload(ann, "continue", file)) == "1\t0\tok\tNothing to run\n"
+      expect results_of(ann, try_upload(ann, "continue", file)) == "1\t0\tok\tNothing to run\n"
     }
   })
 }
@@ -59,7 +49,7 @@ test "a lone line with a comment after its CR needs an LF" {
     ann = operator("ann", "red")
     line = "create_machine web 512\r # c"
     expect_refused(ann, try_upload(ann, "continue", line))
-    expect results(ann, try_upload(ann, "continue", "{line}\n")) == "1\t0\tok\tDone\n"
+    expect results_of(ann, try_upload(ann, "continue", "{line}\n")) == "1\t0\tok\tDone\n"
   })
 }
 
@@ -87,7 +77,7 @@ test "a file gives the same results whichever way its lines end, or else is refu
     for end in ["\n", "\r\n", "\r"] {
       reply = try_upload(ann, "continue", lines.join(end) + if ends_last_line { end } else { "" })
       if end == "\r" and reply.status() == 400 { continue }
-      expect results(ann, reply) == wanted
+      expect results_of(ann, reply) == wanted
     }
   })
 }

@@ -1,14 +1,15 @@
 // Scenes of operators looking into their batches, to find a failure and see why it happened.
 import json
 import server/scenarios { Reply, TestClient, set_disk_fault, wait }
+import /test/support/states { empty_state }
 import ./compare { Difference }
-import ./main
 import ./outcomes { Entry, Status }
-import ./scenes { finished, operator, run_batch, sample, three_turns, try_upload, upload, wide }
+import ./scenes {
+  accepted, finished, operator, run_batch, sample, three_turns, try_upload, upload, wide,
+  with_server,
+}
 
 with scenarios
-
-fn with_server(scene: fn()) { scenarios.run(main.main, settings: scenes.settings, scene) }
 
 test "every summary has its own batch's first failure" {
   with_server(() => {
@@ -59,8 +60,7 @@ const odd_lines: List<u8> = concat([
 ])
 
 fn run_odd_lines(client: TestClient) -> Text {
-  created = client.call_with_bytes("POST", "/batches?mode=continue", odd_lines)
-  path = "/batches/{created.text_at("id")}"
+  path = accepted(client.call_with_bytes("POST", "/batches?mode=continue", odd_lines))
   _ = finished(client, path)
   path
 }
@@ -187,7 +187,7 @@ test "the state after any entry is in the state file's form" {
     ann = operator("ann", "red")
     path = run_batch(ann, sample)
     empty = ann.get("{path}/state?after=0")
-    expect empty.body == `{"used_memory_mib":0,"machines":[],"disks":[]}` + "\n"
+    expect empty.body == empty_state
     expect empty.header("content-type").starts_with("application/json")
     expect ann.get("{path}/state?after=3").body == sample_state(is_running: false)
     for after in [4, 7] {

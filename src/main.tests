@@ -4,9 +4,9 @@ import server/access_test { Customer }
 import server/request_search
 import server/scenarios
 import server/two_worlds
-import ./scenes { admin, operator, set_team, short_sample, sign_up, try_upload, upload }
-
-fn with_server(scenario: fn()) { scenarios.run(main, settings: scenes.settings, scenario) }
+import ./scenes {
+  admin, operator, set_team, short_sample, sign_up, try_upload, upload, with_server,
+}
 
 test "anyone can ask whether the server is up, with no cookie" with scenarios {
   with_server(() => {

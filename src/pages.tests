@@ -3,12 +3,9 @@
 // if the two drift apart, but not a mistake in the script's logic.
 import json
 import server/scenarios { Reply, TestClient, set_disk_fault }
-import ./main
-import ./scenes { admin, finished, operator, set_team, three_turns, upload }
+import ./scenes { admin, finished, operator, set_team, three_turns, upload, with_server }
 
 with scenarios
-
-fn with_server(scene: fn()) { scenarios.run(main.main, settings: scenes.settings, scene) }
 
 // Returns each piece of the text that's between `start` and the next `end`. There has to be one.
 fn all_between(text: Str, start: Str, end: Str) -> List<Text> {

@@ -3,8 +3,7 @@ import tasks
 import server/attachments
 import server/scenarios { Reply, count_files_containing, set_disk_fault, stored_rows }
 import ./batch { Reports }
-import ./main
-import ./scenes { finished, operator, try_upload, upload }
+import ./scenes { finished, operator, try_upload, upload, with_server }
 
 data Limit { bytes: Size }
 
@@ -14,8 +13,6 @@ Limit is Memory {
 
 // This has room for one batch of a short line, and no other, even once that one has finished.
 with scenarios, Memory = Limit { bytes: 380_000 }
-
-fn with_server(scene: fn()) { scenarios.run(main.main, settings: scenes.settings, scene) }
 
 const refusal = `{"error":"server_full",`
   + `"message":"the server has no room for this batch, so try later or delete some batches"}`

@@ -2,15 +2,12 @@
 import tasks
 import server/scenarios { Reply, becomes_true, set_disk_fault, stored_rows, wait }
 import ./inventory
-import ./main
 import ./outcomes
 import ./runner { Run }
-import ./scenes { finished, operator, three_turns, upload, wide }
+import ./scenes { finished, operator, three_turns, upload, wide, with_server }
 import ./calls
 
 with scenarios
-
-fn with_server(scene: fn()) { scenarios.run(main.main, settings: scenes.settings, scene) }
 
 fn tally(summary: Reply) -> List<Int> {
   ["ok", "failed", "skipped"].map(name => summary.int_at("tally.{name}"))

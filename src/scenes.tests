@@ -1,8 +1,11 @@
 // Steps that the scenario tests share.
 import json
 import server/scenarios { Reply, TestClient, anonymous, as_user }
+import ./main
 
-pub const settings: List<Text> = ["ADMIN_NAME=root", "ADMIN_PASSWORD=root password"]
+pub fn with_server(scene: fn()) {
+  scenarios.run(main.main, settings: ["ADMIN_NAME=root", "ADMIN_PASSWORD=root password"], scene)
+}
 
 fn enter(path: Str, name: Str) -> TestClient {
   as_user(name).with_login(anonymous().post(path, "name={name}&password={name}+password", :form))
@@ -27,17 +30,35 @@ pub fn try_upload(client: TestClient, mode: Str, contents: Str) -> Reply {
   client.post("/batches?mode={mode}&name={client.name}+batch", contents, :text)
 }
 
-// Returns the new batch's path.
-pub fn upload(client: TestClient, mode: Str, contents: Str) -> Text {
-  reply = try_upload(client, mode, contents)
+// Returns the path of the batch that an upload made.
+pub fn accepted(reply: Reply) -> Text {
   expect reply.status() == 201
   "/batches/{reply.text_at("id")}"
+}
+
+// Returns the new batch's path.
+pub fn upload(client: TestClient, mode: Str, contents: Str) -> Text {
+  accepted(try_upload(client, mode, contents))
 }
 
 // Waits for the batch to finish, and returns its summary.
 pub fn finished(client: TestClient, path: Str) -> Reply {
   expect scenarios.becomes_true(5m, () => client.get(path).text_at("stage") == "finished")
   client.get(path)
+}
+
+// Uploads a batch, waits for it to finish, and returns its path.
+pub fn run_batch(client: TestClient, contents: Str, mode: Str = "continue") -> Text {
+  path = upload(client, mode, contents)
+  _ = finished(client, path)
+  path
+}
+
+// Waits for the batch that an upload made, and returns its result file.
+pub fn results_of(client: TestClient, reply: Reply) -> Text {
+  path = accepted(reply)
+  _ = finished(client, path)
+  client.get("{path}/results").body
 }
 
 // Pads a line with spaces, so that a few lines take several turns.
@@ -70,10 +91,3 @@ pub const sample = """
 
 // In continue mode, entry 2 is not_found and the others are ok.
 pub const short_sample = "create_machine web 512\nstart_machine db\nstart_machine web\n"
-
-// Uploads a batch, waits for it to finish, and returns its path.
-pub fn run_batch(client: TestClient, contents: Str, mode: Str = "continue") -> Text {
-  path = upload(client, mode, contents)
-  _ = finished(client, path)
-  path
-}

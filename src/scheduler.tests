@@ -1,7 +1,6 @@
 // Scenes with more busy teams than there are workers. running.tests has those with two teams.
 import server/scenarios { TestClient, set_disk_fault, wait }
-import ./main
-import ./scenes { finished, operator, upload, wide }
+import ./scenes { finished, operator, upload, wide, with_server }
 
 with scenarios
 
@@ -18,7 +17,7 @@ fn BusyTeam.turns_taken(self) -> Int {
 // Each team has as much work, which some have split into several batches.
 fn with_busy_teams(scene: fn([BusyTeam], TestClient)) {
   busy_teams = each(2 * workers + 1, 3 * workers)
-  scenarios.run(main.main, settings: scenes.settings, () => {
+  with_server(() => {
     clients = List.filled_by(busy_teams, at => operator("op{at}", "team{at}"))
     newcomer = operator("bo", "blue")
     set_disk_fault(:slow(1s))  // Otherwise a turn takes almost no simulated time.

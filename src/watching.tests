@@ -1,11 +1,8 @@
 // Scenes of operators following their batches.
 import server/scenarios { TestClient, set_disk_fault }
-import ./main
-import ./scenes { admin, finished, operator, set_team, three_turns, upload }
+import ./scenes { admin, finished, operator, set_team, three_turns, upload, with_server }
 
 with scenarios
-
-fn with_server(scene: fn()) { scenarios.run(main.main, settings: scenes.settings, scene) }
 
 test "a client that reads on at each event sees each entry once, in order, as the batch runs" {
   with_server(() => {

@@ -1,11 +1,8 @@
 // Scenes of uploads whose headers say that the body is, or isn't, the batch file itself.
 import server/scenarios { Reply, TestClient, count_files_containing }
-import ./main
-import ./scenes { finished, operator, sign_up }
+import ./scenes { operator, results_of, sign_up, with_server }
 
 with scenarios
-
-fn with_server(scene: fn()) { scenarios.run(main.main, settings: scenes.settings, scene) }
 
 const small_file = "create_machine web 512"
 
@@ -25,13 +22,6 @@ fn send(by: TestClient, headers: [u8], body: Str) -> Reply {
   scenarios.exchange(scenarios.port, request, 10_000, 0, edit unread)
 }
 
-fn results(by: TestClient, reply: Reply) -> Text {
-  expect reply.status() == 201
-  path = "/batches/{reply.text_at("id")}"
-  _ = finished(by, path)
-  by.get("{path}/results").body
-}
-
 fn expect_refused(by: TestClient, reply: Reply) {
   expect reply.status() == 415 and reply.text_at("error") == "wrapped_upload"
   expect reply.text_at("message").contains("send the file itself, as curl --data-binary @FILE does")
@@ -43,7 +33,7 @@ test "a form is refused, and its key can then be used for the file itself" {
     ann = operator("ann", "red").with_header("idempotency-key", "k")
     as_form = "Content-Type: multipart/form-data; boundary=x\r\n"
     expect_refused(ann, send(ann, as_form, form))
-    expect results(ann, send(ann, "", small_file)) == "1\t0\tok\tDone\n"
+    expect results_of(ann, send(ann, "", small_file)) == "1\t0\tok\tDone\n"
     expect send(sign_up("cy"), as_form, form).status() == 403
   })
 }
@@ -71,7 +61,7 @@ test "any other type, or none, is run as it is" {
       "Content-Type: application/octet-stream\r\n",
       "",
     ] {
-      expect results(ann, send(ann, headers, small_file)) == "1\t0\tok\tDone\n"
+      expect results_of(ann, send(ann, headers, small_file)) == "1\t0\tok\tDone\n"
     }
   })
 }
@@ -79,7 +69,7 @@ test "any other type, or none, is run as it is" {
 test "a file isn't refused for looking like a form" {
   with_server(() => {
     ann = operator("ann", "red")
-    lines = results(ann, send(ann, "Content-Type: text/plain\r\n", "--x\n{small_file}\n--x--\n"))
+    lines = results_of(ann, send(ann, "Content-Type: text/plain\r\n", "--x\n{small_file}\n--x--\n"))
     expect lines.lines().map(line => line.split('\t').list()[2])
       == ["parse_error", "ok", "parse_error"]
   })
@@ -116,7 +106,7 @@ test "an upload is run exactly if none of its headers says that it's wrapped" (
     if lines.any(line => line.wraps) {
       expect_refused(ann, reply)
     } else {
-      expect results(ann, reply) == "1\t0\tok\tDone\n"
+      expect results_of(ann, reply) == "1\t0\tok\tDone\n"
     }
   })
 }
@@ -129,6 +119,6 @@ test "a type's parameters needn't be UTF-8" {
   with_server(() => {
     ann = operator("ann", "red")
     expect_refused(ann, send(ann, with_latin_1("multipart/mixed"), small_file))
-    expect results(ann, send(ann, with_latin_1("text/plain"), small_file)) == "1\t0\tok\tDone\n"
+    expect results_of(ann, send(ann, with_latin_1("text/plain"), small_file)) == "1\t0\tok\tDone\n"
   })
 }

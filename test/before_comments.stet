@@ -5,6 +5,7 @@
 // ran one in each mode, and was killed after the first line of the third, which is padded to fill a
 // turn.
 import ./support/service { Operator, log_in, restore, start, stop }
+import ./support/states { just_web }
 
 const old_files = embed "data_before_comments/"
 
@@ -28,21 +29,12 @@ const stopped_results = """
 
   """
 
-fn just_web(is_running: Bool) -> Text {
-  `{"used_memory_mib":`
-    + "{if is_running { 512 } else { 0 }},"
-    + `"machines":[{"name":"web","memory_mib":512,"running":`
-    + "{is_running},"
-    + `"snapshots":[]}],"disks":[]}`
-    + "\n"
-}
-
 fn check_batch(ann: Operator, id: Str, results: Str, state: Str) {
   if ann.get("/batches/{id}/results") != results { panic("the results are wrong") }
   if ann.summary(id).first_failure != some(2) { panic("the first failure is wrong") }
   if ann.get("/batches/{id}/state") != state
       or ann.get("/batches/{id}/state?after=5") != state
-      or ann.get("/batches/{id}/state?after=4") != just_web(is_running: false) {
+      or ann.get("/batches/{id}/state?after=4") != just_web(512, is_running: false) {
     panic("a state is wrong")
   }
 
@@ -57,9 +49,9 @@ fn main() {
   ann = log_in("ann")
   [continued, stopped, resumed] = ann.wait_for_all() else panic("there are three batches")
   if ann.get("/batches/{continued}/upload") != file { panic("the upload is wrong") }
-  check_batch(ann, continued, continued_results, just_web(is_running: true))
-  check_batch(ann, stopped, stopped_results, just_web(is_running: false))
-  check_batch(ann, resumed, continued_results, just_web(is_running: true))
+  check_batch(ann, continued, continued_results, just_web(512, is_running: true))
+  check_batch(ann, stopped, stopped_results, just_web(512, is_running: false))
+  check_batch(ann, resumed, continued_results, just_web(512, is_running: true))
 
   again = ann.run(file)
   if ann.summary(again).first_failure is not none

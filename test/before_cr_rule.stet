@@ -5,6 +5,7 @@
 // didn't refuse. She uploaded `file` again, with its first line padded to fill a turn, and it was
 // killed after that line.
 import ./support/service { Operator, log_in, restore, start, stop }
+import ./support/states { empty_state }
 
 const old_files = embed "data_before_cr_rule/"
 
@@ -27,13 +28,11 @@ const results = """
 
 const cr_file = "# Setup\rcreate_machine web 512\rstart_machine nope\r"
 
-const no_machines = `{"used_memory_mib":0,"machines":[],"disks":[]}` + "\n"
-
 fn check_batch(ann: Operator, id: Str, wanted: Str) {
   if ann.get("/batches/{id}/results") != wanted { panic("the results are wrong") }
-  if ann.get("/batches/{id}/state") != no_machines { panic("the final state is wrong") }
+  if ann.get("/batches/{id}/state") != empty_state { panic("the final state is wrong") }
   for count in 0..=ann.summary(id).done {
-    if ann.get("/batches/{id}/state?after={count}") != no_machines { panic("a state is wrong") }
+    if ann.get("/batches/{id}/state?after={count}") != empty_state { panic("a state is wrong") }
   }
 
   if ann.entries("/batches/{id}/entries?about=web").matching != 0 {

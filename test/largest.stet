@@ -3,6 +3,7 @@
 import exec
 import json
 import ./support/service { Operator, operator, start, stop }
+import ./support/states { empty_state }
 
 const entries = 1_000_000
 const upload_bytes = 60 << 20
@@ -39,7 +40,7 @@ fn blank_lines_count_as_entries(by: Operator) {
   id = by.run("\n".repeat(entries))
   if json.parse(by.get("/batches/{id}")).at("tally").at("ok").int() != entries
       or by.get("/batches/{id}/results").count("\t0\tok\tNothing to run\n") != entries
-      or by.get("/batches/{id}/state") != `{"used_memory_mib":0,"machines":[],"disks":[]}` + "\n" {
+      or by.get("/batches/{id}/state") != empty_state {
     panic("a blank line did something")
   }
 

@@ -2,6 +2,7 @@
 // there. That program made old_data/, where Ann of team red ran the sample and Bo is in team blue.
 import json
 import ./support/service { Operator, log_in, restore, start, stop }
+import ./support/states { empty_state }
 
 const old_files = embed "old_data/"
 
@@ -43,10 +44,7 @@ fn check_entries(ann: Operator, id: Str) {
 }
 
 fn check_states(ann: Operator, id: Str) {
-  if ann.get("/batches/{id}/state?after=0")
-      != `{"used_memory_mib":0,"machines":[],"disks":[]}` + "\n" {
-    panic("the first state isn't empty")
-  }
+  if ann.get("/batches/{id}/state?after=0") != empty_state { panic("the first state isn't empty") }
 
   for (after, used_mib) in [(3, 0), (4, 512), (7, 512)] {
     state = json.parse(ann.get("/batches/{id}/state?after={after}"))
