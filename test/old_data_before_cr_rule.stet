@@ -1,13 +1,13 @@
 // Starts the built server on data from when only a CR at the very end of a line was ignored. Its
 // batches have to keep the rules that they were accepted under.
 //
-// That program made data_before_cr_rule/. Ann of team red ran `file`, and then `cr_file`, which it
-// didn't refuse. She uploaded `file` again, with its first line padded to fill a turn, and it was
-// killed after that line.
+// That program made `old_files`. Ann of team red ran `file`, and then `cr_file`, which it didn't
+// refuse. She uploaded `file` again, with its first line padded to fill a turn, and it was killed
+// after that line.
 import ./support/service { Operator, log_in, restore, start, stop }
 import ./support/states { empty_state }
 
-const old_files = embed "data_before_cr_rule/"
+const old_files = embed "old_data/before_cr_rule/"
 
 const file = """
   # Setup\r # checked

@@ -2,7 +2,7 @@
 // server this small has 384 places for long requests, and a request that's waiting holds one.
 import tasks
 import ./support/service { operator, start, stop }
-import ./support/slow_calls { keep_reading, slow_file }
+import ./support/slow_batches { keep_reading, slow_file }
 
 fn main() {
   server = start("128M")

@@ -1,13 +1,12 @@
 // Starts the built server on data from before there were comments. Its batches have to keep the
 // rules that they were accepted under.
 //
-// That program made data_before_comments/, where Ann of team red uploaded `file` three times. It
-// ran one in each mode, and was killed after the first line of the third, which is padded to fill a
-// turn.
+// That program made `old_files`, where Ann of team red uploaded `file` three times. It ran one in
+// each mode, and was killed after the first line of the third, which is padded to fill a turn.
 import ./support/service { Operator, log_in, restore, start, stop }
 import ./support/states { just_web }
 
-const old_files = embed "data_before_comments/"
+const old_files = embed "old_data/before_comments/"
 
 const file = "create_machine web 512\n\n# note\ncreate_machine db 512 # small\nstart_machine web\n"
 

@@ -1,10 +1,12 @@
-// Starts the built server on data from before entries had calls, and looks into the batch that's
-// there. That program made old_data/, where Ann of team red ran the sample and Bo is in team blue.
+// Starts the built server on data from before entries were shown with their calls, and looks into
+// the batch that's there.
+//
+// That program made `old_files`, where Ann of team red ran the sample and Bo is in team blue.
 import json
 import ./support/service { Operator, log_in, restore, start, stop }
 import ./support/states { empty_state }
 
-const old_files = embed "old_data/"
+const old_files = embed "old_data/before_shown_calls/"
 
 const results = """
   1\t0\tok\tDone

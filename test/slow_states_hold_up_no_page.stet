@@ -2,7 +2,7 @@
 // third team's page.
 import tasks
 import ./support/service { operator, start, stop }
-import ./support/slow_calls { find_late_state, keep_reading, slow_file }
+import ./support/slow_batches { find_late_state, keep_reading, slow_file }
 
 const entries = 400_000
 

@@ -4,7 +4,7 @@
 import json
 import tasks
 import ./support/service { Operator, operator, start, stop }
-import ./support/slow_calls { find_late_state, keep_reading, slow_file }
+import ./support/slow_batches { find_late_state, keep_reading, slow_file }
 
 const entries = 1_000_000
 const a = "build-agent-00000000000000000001"
