@@ -4,7 +4,7 @@
 import json
 import tasks
 import ./support/service { Operator, operator, start, stop }
-import ./support/slow_batches { find_late_state, keep_reading, slow_file }
+import ./support/slow_batches { find_late_state, keep_reading, setup_entries, slow_file }
 
 const entries = 1_000_000
 const a = "build-agent-00000000000000000001"
@@ -38,7 +38,7 @@ fn every_link_works(ann: Operator, id: Str) {
 fn every_other_look_works(ann: Operator, id: Str) {
   last = ann.entries("/batches/{id}/entries?status=wrong_state&about={b}&after={entries - 1}")
   comparison = json.parse(ann.get("/batches/{id}/compare/{id}"))
-  if last.matching != entries - 8194
+  if last.matching != entries - setup_entries
       or last.entries.size != 1
       or comparison.at("different_entries").int() != 0
       or not ann.get("/ui/compare?left={id}&right={id}").contains("differ at 0 entries") {
@@ -51,8 +51,8 @@ fn main() {
   ann = operator("ann", "red")
   id = ann.run(slow_file(a, b, entries))
   summary = json.parse(ann.get("/batches/{id}"))
-  if summary.at("tally").at("ok").int() != 8194
-      or summary.at("tally").at("failed").int() != entries - 8194 {
+  if summary.at("tally").at("ok").int() != setup_entries
+      or summary.at("tally").at("failed").int() != entries - setup_entries {
     panic("the counts are wrong")
   }
 

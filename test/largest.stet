@@ -1,5 +1,5 @@
-// Runs the largest batch through the built server, and kills the server partway. Another team's
-// small batch has to finish first, and the large one's results have to be exactly right.
+// Runs the largest uploads through the built server, and looks into them: those with the most
+// entries, and those that are one line of the most bytes.
 import exec
 import json
 import ./support/service { Operator, operator, start, stop }
@@ -36,6 +36,57 @@ fn largest_batch() -> (Text, Text) {
   (upload, results)
 }
 
+fn a_small_batch_finishes_first(ann: Operator, large: Str, bo: Operator) {
+  ann.wait_for(large, batch => batch.done > 0)
+  _ = bo.run("create_disk d 1\n")
+  ann.wait_for(large, batch => batch.done < entries or panic("the small batch had to wait"))
+}
+
+fn every_result_is_right(by: Operator, large: Str, results: Str) {
+  by.wait_for(large, batch => batch.stage == "finished")
+  if by.call("GET", "/batches/{large}/results") != results.bytes { panic("the results are wrong") }
+}
+
+fn every_look_reaches_the_last_entries(by: Operator, large: Str) {
+  comparison = json.parse(by.call("GET", "/batches/{large}/compare/{large}"))
+  if comparison.at("different_entries").int() != 0 { panic("the batch differs from itself") }
+
+  last = by.entries("/batches/{large}/entries?about=web&status=ok&after={entries - 3}")
+  if last.entries.map(entry => (entry.entry, copy entry.call.trim(), entry.call_cut))
+      != [(entries - 2, "start_machine web", false), (entries, "stop_machine web", true)] {
+    panic("the last entries are wrong")
+  }
+
+  if by.get("/batches/{large}/state?after={entries}") != by.get("/batches/{large}/state") {
+    panic("the last state isn't the state file")
+  }
+
+  if not by.get("/ui/batches/{large}/state?before={entries}").contains("has 512 MiB used") {
+    panic("the state before the last entry is wrong")
+  }
+}
+
+fn the_most_words_get_one_result(by: Operator) {
+  id = by.run("a ".repeat(upload_bytes / 2))
+  if by.get("/batches/{id}/results") != "1\t2\tparse_error\tThere is no such call\n" {
+    panic("the longest line's result is wrong")
+  }
+}
+
+fn the_longest_word_is_shown_cut(by: Operator) {
+  id = by.run("x".repeat(upload_bytes))
+  [long] = by.entries("/batches/{id}/entries").entries else panic("it has one entry")
+  if long.call != "x".repeat(200) or not long.call_cut { panic("the longest line's call is wrong") }
+}
+
+fn the_longest_call_is_read_back_as_it_was_run(by: Operator) {
+  id = by.run("create_disk{" ".repeat(upload_bytes / 2)}d {"0".repeat(upload_bytes / 2 - 14)}7")
+  if by.entries("/batches/{id}/entries?about=d&status=ok").matching != 1
+      or by.get("/batches/{id}/state?after=1") != by.get("/batches/{id}/state") {
+    panic("the longest call isn't read back as it was run")
+  }
+}
+
 fn blank_lines_count_as_entries(by: Operator) {
   id = by.run("\n".repeat(entries))
   if json.parse(by.get("/batches/{id}")).at("tally").at("ok").int() != entries
@@ -67,49 +118,17 @@ fn main() {
 
   (upload, results) = largest_batch()
   large = ann.upload(upload)
-  ann.wait_for(large, batch => batch.done > 0)
-  bo.wait_for(bo.upload("create_disk d 1\n"), batch => batch.stage == "finished")
-  ann.wait_for(large, batch => batch.done < entries or panic("the small batch had to wait"))
+  a_small_batch_finishes_first(ann, large, bo)
 
+  // The large batch is still running.
   _ = exec.stop(server, :kill, 0s)
   server = start()
-  ann.wait_for(large, batch => batch.stage == "finished")
-  if ann.call("GET", "/batches/{large}/results") != results.bytes { panic("the results are wrong") }
+  every_result_is_right(ann, large, results)
+  every_look_reaches_the_last_entries(ann, large)
 
-  comparison = json.parse(ann.call("GET", "/batches/{large}/compare/{large}"))
-  if comparison.at("different_entries").int() != 0 { panic("the batch differs from itself") }
-
-  last = ann.entries("/batches/{large}/entries?about=web&status=ok&after={entries - 3}")
-  if last.entries.map(entry => (entry.entry, copy entry.call.trim(), entry.call_cut))
-      != [(entries - 2, "start_machine web", false), (entries, "stop_machine web", true)] {
-    panic("the last entries are wrong")
-  }
-
-  if ann.get("/batches/{large}/state?after={entries}") != ann.get("/batches/{large}/state") {
-    panic("the last state isn't the state file")
-  }
-
-  if not ann.get("/ui/batches/{large}/state?before={entries}").contains("has 512 MiB used") {
-    panic("the state before the last entry is wrong")
-  }
-
-  one_line = bo.upload("a ".repeat(upload_bytes / 2))
-  bo.wait_for(one_line, batch => batch.stage == "finished")
-  if bo.call("GET", "/batches/{one_line}/results")
-      != "1\t2\tparse_error\tThere is no such call\n".bytes {
-    panic("the longest line's result is wrong")
-  }
-
-  [long] = bo.entries("/batches/{bo.run("x".repeat(upload_bytes))}/entries").entries
-    else panic("it has one entry")
-  if long.call != "x".repeat(200) or not long.call_cut { panic("the longest line's call is wrong") }
-
-  padded = bo.run("create_disk{" ".repeat(upload_bytes / 2)}d {"0".repeat(upload_bytes / 2 - 14)}7")
-  if bo.entries("/batches/{padded}/entries?about=d&status=ok").matching != 1
-      or bo.get("/batches/{padded}/state?after=1") != bo.get("/batches/{padded}/state") {
-    panic("the longest call isn't read back as it was run")
-  }
-
+  the_most_words_get_one_result(bo)
+  the_longest_word_is_shown_cut(bo)
+  the_longest_call_is_read_back_as_it_was_run(bo)
   blank_lines_count_as_entries(ann)
   the_longest_comment_is_never_run(ann)
   stop(server)

@@ -1,15 +1,18 @@
-// Steps for the scripts that look into batches of slow calls.
+// Steps for the scripts that use batches of slow calls.
 import tasks
 import ./service { Operator }
 
-// After its first 8,194 lines, each is refused, but only once it has looked through every disk.
+// These make two machines, and attach all of the host's disks to them.
+pub const setup_entries = 2 + 2 * 4096
+
+// After its setup, each line is refused, but only once it has looked through every disk.
 pub fn slow_file(a: Str, b: Str, entries: Int) -> Text {
   var file = "create_machine {a} 16\ncreate_machine {b} 16\n"
   for at in 0..4096 {
     file.add("create_disk d{at} 1\nattach_disk {if at < 4095 { a } else { b }} d{at}\n")
   }
 
-  file + "delete_machine {b}\n".repeat(entries - 8194)
+  file + "delete_machine {b}\n".repeat(entries - setup_entries)
 }
 
 // The last call is refused, so the state before it is the final one.
