@@ -92,7 +92,7 @@ fn send_state(caller: Operator, edit out: http.Stream, request: Request, id: Str
 }
 
 fn state_after(caller: Operator, request: Request, id: Str, count: EntryCount) -> Response {
-  fairness.one_replay(caller, () => {
+  fairness.look_at_earlier_state(caller, () => {
     hypervisor = history.hypervisor_after(find(caller, request, id), count)
     http.json(200, giving_way(() => inventory.state_file(hypervisor)))
   })

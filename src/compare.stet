@@ -11,7 +11,10 @@ import ./progress { Wanted }
 import ./state { database }
 
 pub fn add_routes(edit router: http.Router<Text>) {
-  router.with(fairness.long_look, group => group.read("GET /batches/:id/compare/:other", compare))
+  router.with(
+    fairness.entries_route_options,
+    group => group.read("GET /batches/:id/compare/:other", compare),
+  )
 }
 
 // A side is none if its batch is too short to have this entry.
@@ -36,7 +39,7 @@ pub fn compare(
   other: Str,
   wanted: Wanted,
 ) -> Comparison {
-  fairness.one_look(caller, () => {
+  fairness.look_at_entries(caller, () => {
     (left, right) = database.read(
       request,
       state => (history.find(state, caller, id), history.find(state, caller, other)),

@@ -4,7 +4,7 @@ import tasks
 import server/scenarios
 import ./scenes { operator, run_batch, sample, wide, with_server }
 
-// Each kind of look into a batch.
+// Each route that looks into a batch.
 fn looks_at(path: Str) -> List<Text> {
   id = path.trim_prefix("/batches/")
   [
@@ -46,9 +46,9 @@ test "a look into a batch that's deleted meanwhile gets its answer, or 404 by it
     with scenarios {
   with_server(() => {
     ann = operator("ann", "red")
-    for kind in 0..5 {
+    for route in 0..5 {
       path = run_batch(ann, sample.lines().map(wide).join(""))
-      look = looks_at(path)[kind]
+      look = looks_at(path)[route]
       answer = ann.get(look).body
       (replies, _) = tasks.all(
         () => tasks.map_index(10, max_tasks: 10, _ => ann.get(look)),
@@ -96,7 +96,7 @@ fn seconds_taken(teams: [Str], at_once: Int, each_takes: Duration, kind: Kind) -
   start = Clock.monotonic()
   tasks.map_index(teams.size, max_tasks: teams.size, at => {
     _ = tasks.sleep(1ms * at)
-    in_line(kind, teams[at], at_once, () => {
+    Look { kind, team: teams[at] }.in_turn(at_once, () => {
       _ = tasks.sleep(each_takes)
     }) catch error.Error { status: 429, .. } {
       return none
@@ -111,29 +111,29 @@ test "a team's looks go one at a time, and another team's doesn't wait for them"
     == [12, 24, 36, none, 12]
 }
 
-test "when the server's places are taken, a team waits for one look and not for a team's line" {
+test "when the server's places are taken, a team waits for one look and not for a team's queue" {
   expect seconds_taken(["red", "red", "blue", "blue", "green"], 2, 10s, each(Kind.all))
     == [10, 20, 10, 30, 20]
 }
 
-test "replays that take all of their places hold up no other look, whichever team's it is" {
-  (replays, others) = tasks.all(
-    () => seconds_taken(["red", "blue", "green"], 2, 20s, :replay),
+test "earlier states that take all of their places hold up no look at entries, whoever's it is" {
+  (states, entries) = tasks.all(
+    () => seconds_taken(["red", "blue", "green"], 2, 20s, :earlier_state),
     () => {
       _ = tasks.sleep(1s)
-      seconds_taken(["red", "green"], 2, 1s, :reading)
+      seconds_taken(["red", "green"], 2, 1s, :entries)
     },
   )
 
-  expect replays == [20, 20, 40] and others == [1, 1]
+  expect states == [20, 20, 40] and entries == [1, 1]
 }
 
-test "once the shared places for replays are taken, each team still has one of its own" {
+test "once the shared long requests are taken, each team still has one of its own" {
   sim.set_max_delay(0ms)
   teams = ["red", "red", "blue", "red", "blue", "green", "green"]
   were_run = tasks.map_index(teams.size, max_tasks: teams.size, at => {
     _ = tasks.sleep(1ms * at)
-    within_share(
+    if_long_request_is_spare(
       teams[at],
       2,
       () => tasks.sleep(1s) is :woke,

@@ -44,10 +44,10 @@ claim before hypervisor.Hypervisor.apply(_, _) inside fairness.giving_way { true
 claim before inventory.state_file(_) inside fairness.giving_way { true }
 claim before inventory.Inventory.new(_) inside fairness.giving_way { true }
 
-// These take memory and time by the size of a batch, so a team gets to do one of each kind at a
-// time.
-claim before access.outcomes(_, _, _) inside fairness.in_line { true }
-claim before lines.each_part(_, _, _) inside fairness.in_line { true }
+// These take memory and time by the size of a batch, so they're done only within the limits on
+// looks.
+claim before access.outcomes(_, _, _) inside fairness.Look.in_turn { true }
+claim before lines.each_part(_, _, _) inside fairness.Look.in_turn { true }
 
 fn add_routes(edit router: http.Router<Text>) {
   accounts.add_routes(edit router)

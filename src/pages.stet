@@ -26,7 +26,7 @@ const style: Literal = embed "assets/style.css"
 pub fn add_routes(edit router: http.Router<Text>) {
   router.read("GET /", front_page)
   router.read("GET /ui", list_page)
-  router.with(fairness.long_look, group => {
+  router.with(fairness.entries_route_options, group => {
     group.read("GET /ui/batches/:id", batch_page)
     group.read("GET /ui/compare", compare_page)
   })
@@ -267,7 +267,7 @@ type EntryNumber = Int where 1 <= it <= max_entries
 data Point is http.Query { before: EntryNumber }
 
 fn state_page(caller: Operator, edit out: http.Stream, request: Request, id: Str, point: Point) {
-  out.send(fairness.one_replay(caller, () => {
+  out.send(fairness.look_at_earlier_state(caller, () => {
     state_before(database.read(request, state => history.find(state, caller, id)), point.before)
   }))
 }

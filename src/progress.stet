@@ -12,7 +12,10 @@ import ./outcomes { Entry }
 import ./state { database }
 
 pub fn add_routes(edit router: http.Router<Text>) {
-  router.with(fairness.long_look, group => group.read("GET /batches/:id/entries", list_entries))
+  router.with(
+    fairness.entries_route_options,
+    group => group.read("GET /batches/:id/entries", list_entries),
+  )
   router.stream("GET /batches/:id/events", watch)
 }
 
@@ -29,7 +32,7 @@ pub fn list_entries(
   wanted: Wanted,
   filter: Filter,
 ) -> EntryList {
-  fairness.one_look(caller, () => {
+  fairness.look_at_entries(caller, () => {
     found = database.read(request, state => history.find(state, caller, id))
     page = filters.page_of(found.matches(filter), wanted.after, wanted.limit)
     entries = found.entries(page.numbers)

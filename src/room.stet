@@ -60,9 +60,9 @@ pub fn fits(wanted: Size, taken: Taken, limit: Size) -> Bool {
   taken.by_team + wanted <= free
 }
 
-// How many looks of each kind may be under way. A replay takes up to about 12 MiB, for a full
-// hypervisor, its copies and its text, and any other about half that, for two batches' outcomes. A
-// team has one of each at a time, so it always leaves a place for another.
+// How many looks of each kind may be under way. One at an earlier state takes up to about 12 MiB,
+// for a full hypervisor, its copies and its text. One at entries takes about half that, for two
+// batches' outcomes. A team has one of each at a time, so it always leaves room for another team's.
 pub fn looks_at_once(limit: Size) -> Int { max(limit / (64 << 20), 2) }
 
 // The rest is only for a proof.

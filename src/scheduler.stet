@@ -54,7 +54,7 @@ fn each_unfinished(start: fn(take BatchKey) -> Bool) {
   }
 }
 
-// A team's batches wait in line for its one place in the queue.
+// A team's batches wait for its one place in the queue.
 fn queue_turn(key: BatchKey) -> Bool {
   slots.run_when_free("turn of {key.0}", () => 1, forever, () => work_queue.call(Turns, key))
     else fail error.unavailable("the server is stopping")

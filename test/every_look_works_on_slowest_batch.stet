@@ -4,7 +4,7 @@
 import json
 import tasks
 import ./support/service { Operator, operator, start, stop }
-import ./support/slow_batches { find_late_state, keep_reading, setup_entries, slow_file }
+import ./support/slow_batches { find_late_state, keep_opening_page, setup_entries, slow_file }
 
 const entries = 1_000_000
 const a = "build-agent-00000000000000000001"
@@ -58,7 +58,7 @@ fn main() {
 
   every_other_look_works(ann, id)
   teammate = operator("al", "red")
-  _ = tasks.all(() => keep_reading(teammate), () => every_link_works(ann, id))
-  _ = tasks.all(() => keep_reading(teammate), () => find_late_state(ann, id, entries))
+  _ = tasks.all(() => keep_opening_page(teammate), () => every_link_works(ann, id))
+  _ = tasks.all(() => keep_opening_page(teammate), () => find_late_state(ann, id, entries))
   stop(server)
 }

@@ -2,7 +2,7 @@
 // server this small has 384 places for long requests, and a request that's waiting holds one.
 import tasks
 import ./support/service { operator, start, stop }
-import ./support/slow_batches { keep_reading, slow_file }
+import ./support/slow_batches { keep_opening_page, slow_file }
 
 fn main() {
   server = start("128M")
@@ -11,7 +11,7 @@ fn main() {
   answer = teams[0].get("/batches/{ids[0]}/state")
   asked = 32 * teams.size
   _ = tasks.all(
-    () => keep_reading(teammate),
+    () => keep_opening_page(teammate),
     () => tasks.each_index(asked, max_tasks: asked, at => {
       _ = tasks.sleep(2ms * at)
       reply = teams[at % teams.size].try_get("/batches/{ids[at % teams.size]}/state?after=13999")

@@ -2,7 +2,7 @@
 // third team's page.
 import tasks
 import ./support/service { operator, start, stop }
-import ./support/slow_batches { find_late_state, keep_reading, slow_file }
+import ./support/slow_batches { find_late_state, keep_opening_page, slow_file }
 
 const entries = 400_000
 
@@ -11,7 +11,7 @@ fn main() {
   (teams, cy) = ([operator("ann", "red"), operator("bo", "blue")], operator("cy", "green"))
   ids = teams.map(by => by.run(slow_file("a", "b", entries)))
   _ = tasks.all(
-    () => keep_reading(cy),
+    () => keep_opening_page(cy),
     () => tasks.each_index(teams.size, at => find_late_state(teams[at], ids[at], entries)),
   )
 

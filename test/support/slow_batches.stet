@@ -24,7 +24,7 @@ pub fn find_late_state(by: Operator, id: Str, entries: Int) {
 }
 
 // Gets the page and the entries of a one-line batch, over and over for a few seconds.
-pub fn keep_reading(by: Operator) {
+pub fn keep_opening_page(by: Operator) {
   id = by.run("create_disk d 1")
   paths: List<Url> = ["/ui/batches/{id}", "/batches/{id}/entries"]
   for _ in 0..15 {
