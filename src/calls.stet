@@ -85,11 +85,9 @@ fn Words.disk_size(edit self) -> DiskGib {
 
 const byte_order_mark: [u8] = [0xEF, 0xBB, 0xBF]
 
-// Windows editors put a mark before the first line and a CR after each one, and those are ignored.
-fn without_marks(line: [u8]) -> [u8] {
-  unmarked = line.strip_prefix(byte_order_mark) else line
-  unmarked.strip_suffix("\r") else unmarked
-}
+// Windows editors put this mark before a file's first line, and a CR before each LF.
+fn without_mark(line: [u8]) -> [u8] { line.strip_prefix(byte_order_mark) else line }
+fn without_final_cr(line: [u8]) -> [u8] { line.strip_suffix("\r") else line }
 
 // The rules that a batch's lines are read by. It keeps those that it was accepted under.
 pub type Syntax =
@@ -102,14 +100,23 @@ pub const newest_syntax = Syntax.with_cr_before_comment
 
 // Reads a line that has no LF, and may be any bytes. Returns none if it has nothing to run.
 pub fn Syntax.call_in(self, line: [u8]) -> Call? {
-  call = match self {
-    :before_comments => return parse(line)
-    :with_comments => without_comment(line)
-    :with_cr_before_comment => without_comment(line).trim_end_chars(blanks)
-  }
-
-  parse(call) catch :blank_line { return none }
+  text = @call_text(line).trim_start_chars(blanks)
+  if text.is_empty() and self is not :before_comments { return none }
+  parse(text)
 }
+
+// What's left of a line without the parts that these rules ignore.
+fn Syntax.call_text(self, line: [u8]) -> [u8] {
+  match self {
+    :before_comments => without_final_cr(without_mark(line))
+    :with_comments => without_final_cr(without_mark(without_comment(line)))
+    :with_cr_before_comment => without_cr_before_blanks(without_mark(without_comment(line)))
+  }
+}
+
+// A tool that adds " # note" to a Windows line puts it between the CR and the LF. Once the comment
+// is gone, the blanks that came before it still follow that CR.
+fn without_cr_before_blanks(line: [u8]) -> [u8] { without_final_cr(line.trim_end_chars(blanks)) }
 
 // A `#` begins a comment only where it would begin a word.
 fn without_comment(line: [u8]) -> [u8] {
@@ -126,9 +133,11 @@ fn without_comment(line: [u8]) -> [u8] {
   line
 }
 
-// Reads a line that has to be just a call. A batch's lines go through `call_in`.
-pub fn parse(line: [u8]) -> Call {
-  var words = Words { rest: without_marks(line) }
+// Reads just a call's words, so to this a byte order mark, a CR or a `#` is part of one. A batch's
+// lines go through `call_in`, which first takes off those that are ignored. That passes blank text
+// only for a batch from before comments, where it's an error.
+pub fn parse(text: [u8]) -> Call {
+  var words = Words { rest: text }
   first = words.next() else fail ParseError.blank_line
   call: Call = match first {
     "create_machine" => :create_machine(words.name(), words.memory())
@@ -158,7 +167,7 @@ const max_shown_bytes = 4 * (max_shown_chars + 1)
 // Returns a line as an operator is shown it, and whether it was cut short.
 pub fn shown(line: [u8]) -> (Text, Bool) {
   var text = "", count = 0
-  for char in without_marks(line).first_items(max_shown_bytes).utf8_lossy().chars {
+  for char in without_final_cr(without_mark(line)).first_items(max_shown_bytes).utf8_lossy().chars {
     if count == max_shown_chars { return (text, true) }
     text.push_char(char)
     count += 1
@@ -174,8 +183,11 @@ const kept_bytes = 1024
 const many_zeros = "0".repeat(max_name_bytes + 1)
 
 // Adds to the start of a line, but leaves out what can't change how the line is shown, whether it
-// parses or what call it is. So a line of any length is held in 2 KiB. A call ends well within
-// that, so the `#` of a comment that follows one is always kept.
+// parses or what call it is. So a line of any length is held in 2 KiB.
+//
+// That has to hold for `call_in` under every Syntax. A run of blanks is shortened and never
+// removed, so a CR or a `#` has the same kind of byte on each side as it had, and a line is blank
+// only if it was. A call ends well within the 2 KiB, so a CR or a comment's `#` after it is kept.
 pub fn add_abridged(edit line: List<u8>, more: [u8]) {
   claim line.size <= max(old line.size, 2048)
 

@@ -38,11 +38,11 @@ test "each call is read with its arguments in order, and takes no more or fewer"
 test "spacing and Windows line endings don't matter" {
   line =
     each(" \tstart_machine \t a.B_9-  ", "start_machine a.B_9-\r", "\u{FEFF}start_machine a.B_9-")
-  expect parse(line) == :start_machine("a.B_9-")
+  expect reading(line, each(Syntax.all)) == :call(:start_machine("a.B_9-"))
 }
 
 test "a line that isn't a call says why" {
-  expect parse(each("", " \t", "\r")) fails :blank_line
+  expect Syntax.before_comments.call_in(each("", " \t", "\r")) fails :blank_line
   expect parse(each("reboot web", "START_MACHINE web", "# a comment")) fails :unknown_call
   expect parse([0xFF, 0]) fails :unknown_call
 }
@@ -207,7 +207,7 @@ test "a call that's padded in every way still parses once it's abridged" {
   gap = " \t".repeat(each(1, 500, 3000))
   zeros = "0".repeat(each(stretch_sizes))
   line = "\u{FEFF}{gap}set_memory{gap}{"0".repeat(32)}{gap}{zeros}1048576{gap}\r"
-  expect parse(line) == :set_memory("0".repeat(32), 1_048_576)
+  expect reading(line, each(Syntax.all)) == :call(:set_memory("0".repeat(32), 1_048_576))
   expect_abridged_alike(line, line.size)
   expect_abridged_alike("{gap}start_machine {zeros}", gap.size + 14 + zeros.size)
 }
