@@ -5,11 +5,13 @@ import server/http { Created, Reply, Request, Response }
 import server/private_rows { Private }
 import server/repeats
 import server/rules
+import server/saved_state { Tx }
 import server/verbs { Verbs }
 import ./access { Operator, Viewer }
 import ./batch { Batch, BatchName, EntryCount, Input, Tally, max_entries }
 import ./calls
 import ./course { Upload }
+import ./line_ends
 import ./room { Memory }
 import ./runner { Mode }
 import ./state { BatchKey, database, State }
@@ -38,14 +40,39 @@ pub fn add_routes(edit router: http.Router<Text>) {
 
 data NewBatch is http.Query { mode: Mode, name: BatchName = "" }
 
+// An upload that's fit to run, though there may be no room for it.
+type Incoming {
+  new: NewBatch,
+  contents: [u8],
+  layout: Layout,
+  entries: EntryCount,
+  repeat_key: Text?,
+  team: Text,
+  room_wanted: Size,
+  memory_limit: Size,
+}
+
+// An upload is refused first for what's in it, and then by `admit`, for what's already stored.
 fn upload(caller: Operator, request: Request, new: NewBatch, body: http.Body) -> Response {
   wrapping.require_unwrapped(request)
-  if uploads.has_cr_line_ends(body.bytes) {
-    fail error.new(400, "end each line with LF or CRLF", code: "cr_line_ends")
+  line_ends.require_lf_or_crlf(body.bytes)
+  incoming = examine(caller, request, new, body.bytes)
+
+  // If there's no room, say so before writing the file. A request that holds a large body can be
+  // stopped when memory is short, and its file would then stay until the next start.
+  if not incoming.fits(database.state(), incoming.team) {
+    database.change(caller.account, (state, tx) => {
+      _ = incoming.admit(state, tx, access.viewer_for(state, caller))
+    })
   }
 
+  incoming.save(caller)
+}
+
+// Refuses too many entries, and then an empty idempotency key.
+fn examine(caller: Operator, request: Request, take new: NewBatch, contents: [u8]) -> Incoming {
   team = database.read(request, state => copy access.viewer_for(state, caller).team())
-  layout = request.compute(() => uploads.lay_out(body.bytes, turn_bytes))
+  layout = request.compute(() => uploads.lay_out(contents, turn_bytes))
   entries = EntryCount.of(layout.entries) else fail error.new(
     413,
     "a batch can have at most {max_entries} entries",
@@ -53,47 +80,8 @@ fn upload(caller: Operator, request: Request, new: NewBatch, body: http.Body) ->
   )
 
   repeat_key = read_repeat_key(caller, request)
-  (wanted, limit) = (room.wanted_by(body.bytes.size, layout), Memory.limit())
-
-  // If there's no room, say so before writing the file. A request that holds a large body can be
-  // stopped when memory is short, and its file would then stay until the next start.
-  if not room.fits(wanted, database.state().room_taken(team), limit) {
-    database.change(caller.account, (state, tx) => {
-      viewer = access.viewer_for(state, caller)
-      if find_repeat(state, viewer, repeat_key) is not none { return }
-      check_quota(state, viewer, tx.files.bytes_used_by(viewer.team()))
-      check_room(state, viewer, wanted, limit)
-    })
-  }
-
-  attachments.create_many(
-    rules.caller(caller.account),
-    team,
-    database.upload_folder(),
-    [body.bytes],
-    database,
-    (state, tx, files) => {
-      viewer = access.viewer_for(state, caller)
-      if viewer.team() != team { fail error.conflict("your team changed during the upload") }
-      batch = Batch {
-        name: new.name,
-        mode: new.mode,
-        syntax: calls.newest_syntax,
-        uploaded_at: tx.now,
-        upload: files[0],
-        repeat_key,
-        entries,
-      }
-
-      if reply_to_repeat(state, viewer, batch) is some(reply) { return reply }
-      check_quota(state, viewer, tx.files.bytes_used_by(team))
-      check_room(state, viewer, wanted, limit)
-
-      id = tx.new_id()
-      add_batch(edit state, viewer.key(id), batch, body.bytes, layout)
-      Created(batch.summary(id, first_failure: none)).respond()
-    },
-  )
+  (room_wanted, memory_limit) = (room.wanted_by(contents.size, layout), Memory.limit())
+  Incoming { new, contents, layout, entries, repeat_key, team, room_wanted, memory_limit }
 }
 
 // `create_many` doesn't look at this header, so the batch keeps it.
@@ -101,6 +89,64 @@ fn read_repeat_key(caller: Operator, request: Request) -> Text? {
   key = try request.header("idempotency-key")
   repeats.require_key(request)  // This refuses an empty one, as the other writes do.
   rules.hash_key("{caller.account.id} {key}")
+}
+
+fn Incoming.fits(self, state: State, team: Str) -> Bool {
+  room.fits(@room_wanted, state.room_taken(team), @memory_limit)
+}
+
+// `used_key` has the batch that was uploaded under the same idempotency key.
+type Admission = new_batch | used_key(id: Text, first: Batch)
+
+// A used key adds no batch, so it's answered whatever the quotas and the room are.
+fn Incoming.admit(self, state: State, tx: Tx, viewer: Viewer) -> Admission {
+  if find_repeat(state, viewer, @repeat_key) is some(((_, id), stored)) {
+    return :used_key(id, viewer.open(stored))
+  }
+
+  check_quota(state, viewer, tx.files.bytes_used_by(viewer.team()))
+  if not @fits(state, viewer.team()) { fail server_full() }
+  :new_batch
+}
+
+// Writes the file, and then makes the change. The file is deleted unless a new batch holds it.
+fn Incoming.save(self, caller: Operator) -> Response {
+  attachments.create_many(
+    rules.caller(caller.account),
+    @team,
+    database.upload_folder(),
+    [@contents],
+    database,
+    (state, tx, files) => {
+      viewer = access.viewer_for(state, caller)
+      if viewer.team() != @team { fail error.conflict("your team changed during the upload") }
+
+      batch = @as_batch(files[0], tx.now)
+      match @admit(state, tx, viewer) {
+        :used_key(id, first) => {
+          require_same_upload(first, batch)
+          Created(access.summary(state, viewer, id)).respond()
+        }
+        :new_batch => {
+          id = tx.new_id()
+          add_batch(edit state, viewer.key(id), batch, @contents, @layout)
+          Created(batch.summary(id, first_failure: none)).respond()
+        }
+      }
+    },
+  )
+}
+
+fn Incoming.as_batch(self, file: File, now: Moment) -> Batch {
+  Batch {
+    name: @new.name,
+    mode: @new.mode,
+    syntax: calls.newest_syntax,
+    uploaded_at: now,
+    upload: file,
+    repeat_key: @repeat_key,
+    entries: @entries,
+  }
 }
 
 // Saves a new batch, with the lines for each of its turns.
@@ -133,17 +179,12 @@ fn find_repeat(state: State, viewer: Viewer, repeat_key: Text?) -> (BatchKey, Pr
   state.batches.find(it => it.repeat_key, (viewer.team(), try repeat_key))
 }
 
-// Returns none unless the team already has a batch under this one's idempotency key.
-fn reply_to_repeat(state: State, viewer: Viewer, batch: Batch) -> Response? {
-  ((_, id), stored) = try find_repeat(state, viewer, batch.repeat_key)
-  first = viewer.open(stored)
-  if first.upload.sha256 != batch.upload.sha256
-      or first.mode != batch.mode
-      or first.name != batch.name {
+fn require_same_upload(first: Batch, again: Batch) {
+  if first.upload.sha256 != again.upload.sha256
+      or first.mode != again.mode
+      or first.name != again.name {
     fail error.conflict("that key was used for another upload", code: "key_reused")
   }
-
-  Created(access.summary(state, viewer, id)).respond()
 }
 
 fn check_quota(state: State, viewer: Viewer, bytes_used: Int) {
@@ -161,10 +202,6 @@ fn check_quota(state: State, viewer: Viewer, bytes_used: Int) {
       code: "too_many_unfinished",
     )
   }
-}
-
-fn check_room(state: State, viewer: Viewer, wanted: Size, limit: Size) {
-  if not room.fits(wanted, state.room_taken(viewer.team()), limit) { fail server_full() }
 }
 
 fn server_full() -> error.Error {

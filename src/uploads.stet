@@ -5,11 +5,6 @@ pub data Part { first: Size, start: Size, end: Size }
 
 pub data Layout { entries: Size, parts: List<Part> }
 
-// Such a file would be run as one line, so a comment in it would hide all of the calls after it.
-pub fn has_cr_line_ends(upload: [u8]) -> Bool {
-  upload.find('\n') is none and upload.find('\r') is some(at) and at < upload.size - 1
-}
-
 // Each part has `part_bytes`, and the rest of the line that those end in. The last may be shorter.
 pub fn lay_out(upload: [u8], part_bytes: Size) -> Layout {
   require part_bytes > 0
