@@ -106,7 +106,8 @@ pub fn hides_other_teams(
 ) -> ProofOnly<Bool> fails nothing {
   claim result
 
-  if state.teams.get(caller.account.id) == some(other.0) { return proof_only(true) }
+  (other_team, _) = other
+  if state.teams.get(caller.account.id) == some(other_team) { return proof_only(true) }
   before = answer(state, caller, id)
   if row is some(stored) { state.batches.put(other, stored) } else { state.batches.remove(other) }
   after = answer(state, caller, id)

@@ -1,7 +1,7 @@
 // What it means for a batch's saved rows to be right, for claims to use. Nothing here runs.
 // An upload puts a batch on course, and each turn is proved to keep it there.
 import server/private_rows { Private }
-import ./batch { Batch, Piece }
+import ./batch { Batch, Input, Piece }
 import ./calls { Syntax }
 import ./expected { Lines }
 import ./outcomes
@@ -22,7 +22,7 @@ pub spec fn is_on_course(state: State, key: BatchKey, upload: Upload) -> Bool {
 
 spec fn has_right_inputs(state: State, key: BatchKey, upload: Upload) -> Bool {
   every first: Int {
-    if contents(state.inputs.row((key.0, key.1, first))) is some(input) {
+    if contents(input_row(state, key, first)) is some(input) {
       uploads.has_lines(input.text, upload.lines, first)
     }
   }
@@ -30,7 +30,7 @@ spec fn has_right_inputs(state: State, key: BatchKey, upload: Upload) -> Bool {
 
 spec fn has_right_pieces(state: State, key: BatchKey, upload: Upload) -> Bool {
   every first: Int {
-    if contents(state.pieces.row((key.0, key.1, first))) is some(piece) {
+    if contents(piece_row(state, key, first)) is some(piece) {
       is_right_piece(upload, first - 1, piece)
     }
   }
@@ -77,8 +77,7 @@ pub spec fn done(batch: Batch) -> Int { batch.tally.ok + batch.tally.failed + ba
 
 pub spec fn is_unused(state: State, key: BatchKey) -> Bool {
   state.runs.row(key) is none and every first: Int {
-    state.inputs.row((key.0, key.1, first)) is none
-      and state.pieces.row((key.0, key.1, first)) is none
+    input_row(state, key, first) is none and piece_row(state, key, first) is none
   }
 }
 
@@ -101,10 +100,20 @@ spec fn has_same_rows(was: State, now: State, key: BatchKey) -> Bool {
   identical(now.batches.row(key), was.batches.row(key))
     and identical(now.runs.row(key), was.runs.row(key))
     and every first: Int {
-      place = (key.0, key.1, first)
-      identical(now.inputs.row(place), was.inputs.row(place))
-        and identical(now.pieces.row(place), was.pieces.row(place))
+      identical(input_row(now, key, first), input_row(was, key, first))
+        and identical(piece_row(now, key, first), piece_row(was, key, first))
     }
+}
+
+// These two spell a part's key themselves, so that a slip in `part_key` can't change them too.
+pub spec fn input_row(state: State, key: BatchKey, first: Int) -> Private<Input>? {
+  (team, id) = key
+  state.inputs.row((team, id, first))
+}
+
+pub spec fn piece_row(state: State, key: BatchKey, first: Int) -> Private<Piece>? {
+  (team, id) = key
+  state.pieces.row((team, id, first))
 }
 
 pub spec fn contents<T: Copy>(row: Private<T>?) -> T? {

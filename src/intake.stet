@@ -14,7 +14,7 @@ import ./course { Upload }
 import ./line_ends
 import ./room { Memory }
 import ./runner { Mode }
-import ./state { BatchKey, database, State }
+import ./state { BatchKey, State, database, part_key }
 import ./uploads { Layout }
 import ./wrapping
 
@@ -164,14 +164,14 @@ fn add_batch(edit state: State, key: BatchKey, batch: Batch, contents: [u8], lay
   }
 
   claim course.contents(state.batches.row(key)) == some(batch)
-  claim every part in layout.parts { state.inputs.row((key.0, key.1, part.first)) is not none }
+  claim every part in layout.parts { course.input_row(state, key, part.first) is not none }
   claim course.leaves_others(old state, state, key)
 
-  (team, id) = key
+  (team, _) = key
   state.batches.insert(key, Private(team, batch))
   for part in layout.parts {
     input = Input { text: copy contents[part.start..part.end] }
-    state.inputs.insert((team, id, part.first), Private(team, input))
+    state.inputs.insert(part_key(key, part.first), Private(team, input))
   }
 }
 

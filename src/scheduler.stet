@@ -56,17 +56,19 @@ fn each_unfinished(start: fn(take BatchKey) -> Bool) {
 
 // A team's batches wait for its one place in the queue.
 fn queue_turn(key: BatchKey) -> Bool {
-  slots.run_when_free("turn of {key.0}", () => 1, forever, () => work_queue.call(Turns, key))
+  (team, _) = key
+  slots.run_when_free("turn of {team}", () => 1, forever, () => work_queue.call(Turns, key))
     else fail error.unavailable("the server is stopping")
 }
 
 // A turn that fails, as on a full disk, is tried again for as long as the batch exists.
 fn run_batch(take key: BatchKey) {
+  (_, id) = key
   var retries = backoff.Backoff.new(system.no_limit, first_delay: 1s, max_delay: 30s)
   loop {
     has_more = queue_turn(key) catch failure {
       if tasks.is_canceled() { return }
-      Log.line("batch {key.1} will be tried again: {failure}")
+      Log.line("batch {id} will be tried again: {failure}")
       if retries.wait() { continue } else { return }
     }
 

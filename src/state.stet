@@ -20,6 +20,15 @@ pub type Team = Text
 // A batch's team and its id.
 pub type BatchKey = (Text, Text)
 
+// The key of the part of a batch that one turn runs: the batch's team and its id, and then the
+// number of the part's first entry. It's a tuple so that a batch's parts are `under` its own key.
+pub type PartKey = (Text, Text, Int)
+
+pub fn part_key(batch: BatchKey, first_entry: Int) -> PartKey {
+  (team, id) = batch
+  (team, id, first_entry)
+}
+
 // Each key begins with the team, except that `all_room` has one key for every batch.
 pub data BatchIndexes {
   unfinished: store.Index<Text>,
@@ -30,13 +39,14 @@ pub data BatchIndexes {
 
 pub BatchIndexes is store.Indexes<BatchKey, Private<Batch>> {
   fn add_keys(edit self, key: BatchKey, stored: Private<Batch>) {
-    if not stored.read_for_index(@unfinished).is_finished() { @unfinished.add(key.0) }
+    (team, _) = key
+    if not stored.read_for_index(@unfinished).is_finished() { @unfinished.add(team) }
     if stored.read_for_index(@repeat_key).repeat_key is some(hash) {
-      @repeat_key.add_unique((key.0, hash))
+      @repeat_key.add_unique((team, hash))
     }
 
     held = room.held_by(stored.read_for_index(@team_room))
-    @team_room.add_amount(key.0, held)
+    @team_room.add_amount(team, held)
     @all_room.add_amount("", held)
   }
 }
@@ -44,10 +54,11 @@ pub BatchIndexes is store.Indexes<BatchKey, Private<Batch>> {
 // `failures` has each piece that holds one, under its batch's key.
 pub data PieceIndexes { failures: store.Index<BatchKey> }
 
-pub PieceIndexes is store.Indexes<(Text, Text, Int), Private<Piece>> {
-  fn add_keys(edit self, place: (Text, Text, Int), stored: Private<Piece>) {
+pub PieceIndexes is store.Indexes<PartKey, Private<Piece>> {
+  fn add_keys(edit self, key: PartKey, stored: Private<Piece>) {
+    (team, id, _) = key
     if stored.read_for_index(@failures).outcomes.any(outcome => outcome.is_failure()) {
-      @failures.add((place.0, place.1))
+      @failures.add((team, id))
     }
   }
 }
@@ -58,11 +69,9 @@ pub type State {
   pub batches: store.Table<BatchKey, Private<Batch>, store.InMemory, BatchIndexes> = store.Table(),
   // Where each running batch's last turn left its hypervisor.
   pub runs: store.Table<BatchKey, Private<Run>> = store.Table(),
-  // These two are by the batch's key, and then the number of the row's first entry. Each turn
-  // replaces an input with its outcomes.
-  pub inputs: store.Table<(Text, Text, Int), Private<Input>> = store.Table(),
-  pub pieces: store.Table<(Text, Text, Int), Private<Piece>, store.InMemory, PieceIndexes> =
-    store.Table(),
+  // Each turn replaces a part's input with a piece, which has its outcomes.
+  pub inputs: store.Table<PartKey, Private<Input>> = store.Table(),
+  pub pieces: store.Table<PartKey, Private<Piece>, store.InMemory, PieceIndexes> = store.Table(),
 }
 
 pub State is store.Tables
@@ -163,13 +172,14 @@ pub State is saved_state.Stored {
     tx.guard_rule("a batch's counts are those of its outcomes", is_counted)
 
     // With the next rule, this keeps anything but a batch's own turns from changing what they read.
-    lines_wait = inputs.all_changes(before.inputs, (place, was, now) => {
-      key = (place.0, place.1)
+    lines_wait = inputs.all_changes(before.inputs, (part, was, now) => {
+      (team, id, _) = part
+      key = (team, id)
       stored = was else return batches.has(key) and not before.batches.has(key)
-      now is none and (not batches.has(key) or is_answered(open(stored), pieces.get(place)))
+      now is none and (not batches.has(key) or is_answered(open(stored), pieces.get(part)))
     })
-      and pieces.all_changes(before.pieces, (place, _, now) => {
-        now is none or (before.inputs.has(place) and not inputs.has(place))
+      and pieces.all_changes(before.pieces, (part, _, now) => {
+        now is none or (before.inputs.has(part) and not inputs.has(part))
       })
 
     tx.guard_rule("an upload's lines wait unchanged until each has an outcome", lines_wait)
@@ -194,7 +204,8 @@ pub State is saved_state.Stored {
       if batch.stage is not :finished(_) { return true }
       var next = 1
       for piece in pieces.all().under(key) {
-        if piece.key().2 != next { return false }
+        (_, _, first) = piece.key()
+        if first != next { return false }
         next += open(piece.value()).outcomes.size
       }
 
@@ -235,7 +246,7 @@ fn agrees_with_mode(batch: Batch, outcomes: [Outcome]) -> Bool {
 // Whether the batch's tally is `counted`, plus the piece that follows those entries.
 fn counts_next_piece(state: State, key: BatchKey, counted: Tally) -> Bool {
   tally = open(state.batches.get(key) else return false).tally
-  stored = state.pieces.get((key.0, key.1, counted.done() + 1)) else return false
+  stored = state.pieces.get(part_key(key, counted.done() + 1)) else return false
   outcomes = open(stored).outcomes
   tally.ok - counted.ok == outcomes.count(outcome => outcome.is_ok())
     and tally.skipped - counted.skipped == outcomes.count(outcome => outcome is :skipped)

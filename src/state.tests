@@ -237,14 +237,14 @@ test "counts don't change without outcomes, and outcomes aren't saved out of pla
 
 test "an upload's lines wait unchanged until each has an outcome" {
   rule = "an upload's lines wait unchanged until each has an outcome"
-  place: (Text, Text, Int) = ("red", "1", 2)
+  part: PartKey = ("red", "1", 2)
   expect allowed == verdict("ann", running(), state => {
     state.batches.put(("red", "2"), Private("red", new_batch(1)))
     state.inputs.put(("red", "2", 1), input("a"))
   })
 
-  expect verdict(worker, running(), state => state.inputs.put(place, input("c\nb\n"))) == rule
-  expect verdict(worker, running(), state => state.inputs.remove(place)) == rule
+  expect verdict(worker, running(), state => state.inputs.put(part, input("c\nb\n"))) == rule
+  expect verdict(worker, running(), state => state.inputs.remove(part)) == rule
   expect verdict(
     "ann",
     running(),
@@ -254,7 +254,7 @@ test "an upload's lines wait unchanged until each has an outcome" {
     == rule
   expect rule == verdict(worker, running(), state => {
     state.take_turn()
-    state.inputs.put(place, input("b\nc\n"))
+    state.inputs.put(part, input("b\nc\n"))
   })
 }
 

@@ -13,7 +13,7 @@ import ./fairness { giving_way }
 import ./inventory
 import ./outcomes
 import ./runner { Run }
-import ./state { BatchKey, State, database }
+import ./state { BatchKey, PartKey, State, database, part_key }
 import ./uploads
 
 // More than the largest result file or state file.
@@ -24,7 +24,8 @@ type Turn { viewer: Viewer, key: BatchKey, batch: Batch }
 
 // Returns false if there's nothing left to do, because the batch has finished or has been deleted.
 pub fn take_turn(key: BatchKey) -> Bool {
-  viewer = access.worker_for(key.0)
+  (team, _) = key
+  viewer = access.worker_for(team)
   state = database.state()
   batch = viewer.open(state.batches.get(key) else return false)
   turn = Turn { viewer, key, batch }
@@ -71,14 +72,14 @@ fn Turn.run_next_part(self, saved: State) -> (Piece, Run) {
     }
   }
 
-  input = saved.inputs.get(@place()) else panic("an entry that hasn't been run has its input")
+  input = saved.inputs.get(@part()) else panic("an entry that hasn't been run has its input")
   var run = @load_run(saved)
   piece = Piece { outcomes: run.advance(uploads.entries_in(@viewer.open(input).text)) }
   (piece, run)
 }
 
 // The key of this turn's input, and then of its outcomes.
-fn Turn.place(self) -> (Text, Text, Int) { (@key.0, @key.1, @batch.tally.done() + 1) }
+fn Turn.part(self) -> PartKey { part_key(@key, @batch.tally.done() + 1) }
 
 fn Turn.save_piece(self, edit state: State, piece: Piece, run: Run) {
   require @batch.stage is :running
@@ -93,14 +94,14 @@ fn Turn.save_piece(self, edit state: State, piece: Piece, run: Run) {
   claim course.leaves_others(old state, state, @key)
 
   // If the batch is as the turn found it, the work is saved.
-  claim if @is_running_in(old state) { course.contents(state.pieces.row(@place())) == some(piece) }
+  claim if @is_running_in(old state) { course.contents(state.pieces.row(@part())) == some(piece) }
 
   var next = copy @batch
   next.tally.add(piece.outcomes)
   if not @save(edit state, next) { return }
-  state.inputs.remove(@place())
-  state.pieces.insert(@place(), Private(@key.0, piece))
-  state.runs.put(@key, Private(@key.0, run))
+  state.inputs.remove(@part())
+  state.pieces.insert(@part(), Private(@viewer.team(), piece))
+  state.runs.put(@key, Private(@viewer.team(), run))
 }
 
 // The hypervisor moves to a file, so that a finished batch doesn't keep it in memory.
@@ -149,8 +150,7 @@ fn Turn.next_results(self, saved: State, edit written: Size) -> List<u8>? {
   // The file ends after its last entry, and no sooner.
   claim if succeeds { (result is none) == (old written == @batch.entries) }
   claim fails
-    == (old written != @batch.entries
-      and saved.pieces.row((@key.0, @key.1, old written + 1)) is none)
+    == (old written != @batch.entries and course.piece_row(saved, @key, old written + 1) is none)
 
   // A file that was right so far is still right with these lines.
   claim every upload: Upload {
@@ -164,7 +164,7 @@ fn Turn.next_results(self, saved: State, edit written: Size) -> List<u8>? {
   }
 
   if written == @batch.entries { return none }
-  stored = saved.pieces.get((@key.0, @key.1, written + 1))
+  stored = saved.pieces.get(part_key(@key, written + 1))
     else fail error.conflict("its outcomes are gone, so it may have been deleted")
   piece = @viewer.open(stored)
   lines = outcomes.result_lines(written + 1, piece.outcomes)
