@@ -48,13 +48,8 @@ pub fn Viewer.open<T>(self, stored: Private<T>) -> read T {
   stored.read(@reader) else panic("a row belongs to the team in its key")
 }
 
-// Another team's batch gets 404, as if it didn't exist.
-pub fn batch(state: State, viewer: Viewer, id: Str) -> Batch {
-  viewer.open(error.found(state.batches.get(viewer.key(id))))
-}
-
-// The batch behind its summary, its three files and its events.
-pub fn own_batch(state: State, caller: Operator, id: Str) -> Batch {
+// Every route finds a batch by this. Another team's gets 404, as if it didn't exist.
+pub fn team_batch(state: State, caller: Operator, id: Str) -> Batch {
   claim if state.teams.row(caller.account.id) is some(team)
       and state.batches.row((team, id)) is some(row) {
     succeeds and some(result) == course.contents(some(row))
@@ -62,14 +57,16 @@ pub fn own_batch(state: State, caller: Operator, id: Str) -> Batch {
     fails
   }
 
-  batch(state, viewer_for(state, caller), id)
+  viewer = viewer_for(state, caller)
+  viewer.open(error.found(state.batches.get(viewer.key(id))))
 }
 
-pub fn summary(state: State, viewer: Viewer, id: Str) -> Summary {
-  batch(state, viewer, id).summary(id, first_failure(state, viewer, id))
+// `batch` is the one that the viewer's team has under this id.
+pub fn summary(state: State, viewer: Viewer, id: Str, batch: Batch) -> Summary {
+  batch.summary(id, first_failure(state, viewer, id))
 }
 
-pub fn first_failure(state: State, viewer: Viewer, id: Str) -> Int? {
+fn first_failure(state: State, viewer: Viewer, id: Str) -> Int? {
   failing = state.pieces.all_with_key(it => it.failures, viewer.key(id))
   [((_, _, first), stored)] = failing.limit(1).to_list() else return none
   at = viewer.open(stored).outcomes.find_where(outcome => outcome.is_failure())
@@ -92,7 +89,7 @@ pub fn outcomes(state: State, viewer: Viewer, id: Str) -> List<Outcome> {
 type Answer = found(Batch) | refused(error.Error)
 
 fn answer(state: State, caller: Operator, id: Str) -> Answer {
-  :found(own_batch(state, caller, id) catch failure { return :refused(failure) })
+  :found(team_batch(state, caller, id) catch failure { return :refused(failure) })
 }
 
 // Adding, changing or deleting another team's batch makes no difference to what a caller finds, or

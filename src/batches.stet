@@ -32,27 +32,33 @@ pub fn list(caller: Operator, request: Request, wanted: Wanted) -> BatchList {
   database.read(request, state => {
     viewer = access.viewer_for(state, caller)
     rows = state.batches.all().under(viewer.team()).reversed()
-    page = rows.page(wanted.from, wanted.limit, ((_, id), _) => access.summary(state, viewer, id))
+    page = rows.page(wanted.from, wanted.limit, ((_, id), stored) => {
+      access.summary(state, viewer, id, viewer.open(stored))
+    })
+
     BatchList { batches: page.items, next: page.next }
   })
 }
 
 fn find(caller: Operator, request: Request, id: Str) -> Batch {
-  database.read(request, state => access.own_batch(state, caller, id))
+  database.read(request, state => access.team_batch(state, caller, id))
 }
 
 pub fn show(caller: Operator, request: Request, id: Str) -> Summary {
   database.read(request, state => {
-    batch = access.own_batch(state, caller, id)
-    batch.summary(id, access.first_failure(state, access.viewer_for(state, caller), id))
+    access.summary(
+      state,
+      access.viewer_for(state, caller),
+      id,
+      access.team_batch(state, caller, id),
+    )
   })
 }
 
 fn delete(caller: Operator, request: Request, id: Str) -> Response {
   database.write(request, caller.account, (state, _) => {
-    viewer = access.viewer_for(state, caller)
-    _ = access.batch(state, viewer, id)  // This fails unless the team has such a batch.
-    state.remove_batch(viewer.key(id))
+    _ = access.team_batch(state, caller, id)  // This fails unless the team has such a batch.
+    state.remove_batch(access.viewer_for(state, caller).key(id))
     http.empty(204)
   })
 }

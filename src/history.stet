@@ -16,11 +16,9 @@ pub data History { batch: Batch, summary: Summary, outcomes: List<Outcome> }
 
 pub fn find(state: State, caller: Operator, id: Str) -> History {
   viewer = access.viewer_for(state, caller)
-  History {
-    batch: access.batch(state, viewer, id),
-    summary: access.summary(state, viewer, id),
-    outcomes: access.outcomes(state, viewer, id),
-  }
+  batch = access.team_batch(state, caller, id)
+  summary = access.summary(state, viewer, id, batch)
+  History { batch, summary, outcomes: access.outcomes(state, viewer, id) }
 }
 
 // Returns the entries with these numbers, which are in order, up to the last that has been run.

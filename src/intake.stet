@@ -125,7 +125,7 @@ fn Incoming.save(self, caller: Operator) -> Response {
       match @admit(state, tx, viewer) {
         :used_key(id, first) => {
           require_same_upload(first, batch)
-          Created(access.summary(state, viewer, id)).respond()
+          Created(access.summary(state, viewer, id, first)).respond()
         }
         :new_batch => {
           id = tx.new_id()

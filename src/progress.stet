@@ -44,7 +44,7 @@ pub fn list_entries(
 // entries that it wants, so a page isn't sent a million that it has no room to show.
 fn watch(caller: Operator, edit out: http.Stream, request: Request, id: Str) {
   updates.notify_on_change(request, caller.account.id, edit out, () => {
-    batch = access.own_batch(database.state(), caller, id)
+    batch = access.team_batch(database.state(), caller, id)
     (batch.tally.done(), batch.is_finished())
   })
 }

@@ -26,7 +26,8 @@ fn uploaded() -> State {
 
 fn begin_turn(state: State) -> Turn {
   viewer = access.worker_for("red")
-  Turn { viewer, key, batch: access.batch(state, viewer, "1") }
+  stored = state.batches.get(key) else panic("the sample has this batch")
+  Turn { viewer, key, batch: viewer.open(stored) }
 }
 
 fn run_one_turn(edit state: State) {
