@@ -59,13 +59,16 @@ pub data Input { text: List<u8> }
 // The outcomes of the entries that one turn ran.
 pub data Piece { outcomes: List<Outcome> }
 
+// Operators aren't told of `reporting`, which counts as running.
+pub type ShownStage = running | finished
+
 pub data Summary {
   id: Text,
   name: Text,
   mode: Mode,
   uploaded_at: Moment,
   bytes: Int,
-  stage: Text,
+  stage: ShownStage,
   entries: Int,
   done: Int,
   tally: Tally,
@@ -81,7 +84,7 @@ pub fn Batch.summary(self, id: Str, first_failure: Int?) -> Summary {
     mode: @mode,
     uploaded_at: @uploaded_at,
     bytes: @upload.blob.size,
-    stage: if @is_finished() { "finished" } else { "running" },
+    stage: if @is_finished() { :finished } else { :running },
     entries: @entries,
     done: @tally.done(),
     tally: @tally,

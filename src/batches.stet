@@ -21,14 +21,14 @@ pub fn add_routes(edit router: http.Router<Text>) {
   router.any_cpu(group => group.stream("GET /batches/:id/state", send_state))
 }
 
-type PageSize = Int where 1 <= it <= 200
-pub data Wanted is http.Query { from: Text = "", limit: PageSize = 50 }
+type BatchesPerPage = Int where 1 <= it <= 200
+pub data BatchRange is http.Query { from: Text = "", limit: BatchesPerPage = 50 }
 
 pub data BatchList { batches: List<Summary>, next: Text? }
 pub BatchList is Json { writes_null = true }
 
 // The newest batch comes first.
-pub fn list(caller: Operator, request: Request, wanted: Wanted) -> BatchList {
+pub fn list(caller: Operator, request: Request, wanted: BatchRange) -> BatchList {
   database.read(request, state => {
     viewer = access.viewer_for(state, caller)
     rows = state.batches.all().under(viewer.team()).reversed()
@@ -80,10 +80,16 @@ fn send_results(caller: Operator, edit out: http.Stream, request: Request, id: S
   )
 }
 
-data Point { after: EntryCount? = none }
-Point is http.Query { null_is_none = false }
+data AfterEntry { after: EntryCount? = none }
+AfterEntry is http.Query { null_is_none = false }
 
-fn send_state(caller: Operator, edit out: http.Stream, request: Request, id: Str, point: Point) {
+fn send_state(
+  caller: Operator,
+  edit out: http.Stream,
+  request: Request,
+  id: Str,
+  point: AfterEntry,
+) {
   if point.after is some(count) { return out.send(state_after(caller, request, id, count)) }
 
   file = find(caller, request, id).reports().state

@@ -7,7 +7,7 @@ import ./batch { Summary }
 import ./fairness { giving_way }
 import ./history { History }
 import ./outcomes { Entry, Outcome }
-import ./progress { Wanted }
+import ./progress { EntryRange }
 import ./state { database }
 
 pub fn add_routes(edit router: http.Router<Text>) {
@@ -37,7 +37,7 @@ pub fn compare(
   request: Request,
   id: Str,
   other: Str,
-  wanted: Wanted,
+  wanted: EntryRange,
 ) -> Comparison {
   fairness.look_at_entries(caller, () => {
     (left, right) = database.read(
@@ -49,7 +49,7 @@ pub fn compare(
   })
 }
 
-fn comparison(left: History, right: History, wanted: Wanted) -> Comparison {
+fn comparison(left: History, right: History, wanted: EntryRange) -> Comparison {
   same_state = left.batch.reports().state.sha256 == right.batch.reports().state.sha256
   (different_entries, numbers) =
     giving_way(() => find_differences(left.outcomes, right.outcomes, wanted))
@@ -69,7 +69,7 @@ fn comparison(left: History, right: History, wanted: Wanted) -> Comparison {
 }
 
 // Returns how many entries differ in all, and the numbers of the wanted page of them.
-fn find_differences(left: [Outcome], right: [Outcome], wanted: Wanted) -> (Int, List<Int>) {
+fn find_differences(left: [Outcome], right: [Outcome], wanted: EntryRange) -> (Int, List<Int>) {
   var total = 0, page = List<Int>()
   for at in 0..max(left.size, right.size) {
     if left.get(at) == right.get(at) { continue }

@@ -88,7 +88,7 @@ fn batch_table(batches: [Summary]) -> Html {
   for batch in batches {
     rows.push("""
       <tr><td>{link(batch)}</td><td>{time.format(batch.uploaded_at)}</td><td>{mode_label(batch.mode)}</td>
-      <td>{batch.stage}</td><td>{batch.tally.ok.with_commas()}</td>
+      <td>{batch.stage.name}</td><td>{batch.tally.ok.with_commas()}</td>
       <td>{batch.tally.failed.with_commas()}</td><td>{batch.tally.skipped.with_commas()}</td></tr>
       """)
   }
@@ -99,11 +99,11 @@ fn batch_table(batches: [Summary]) -> Html {
     """
 }
 
-fn list_page(caller: Operator, request: Request, wanted: batches.Wanted) -> Response {
+fn list_page(caller: Operator, request: Request, wanted: batches.BatchRange) -> Response {
   list = batches.list(caller, request, wanted)
   var options = List<Html>()
   for batch in list.batches {
-    if batch.stage != "finished" { continue }
+    if batch.stage is not :finished { continue }
     options.push("""
       <option value="{batch.id}">{title(batch)}, {mode_label(batch.mode)}, {time.format(batch.uploaded_at)}</option>
       """)
@@ -197,13 +197,13 @@ fn batch_page(
   caller: Operator,
   request: Request,
   id: Str,
-  wanted: progress.Wanted,
+  wanted: progress.EntryRange,
   filter: Filter,
 ) -> Response {
   batch = batches.show(caller, request, id)
   var links = List<Html>(), entries = entry_table([])  // The script fills a running batch's table.
   links.push("<a href='/batches/{id}/upload'>Batch file</a>")
-  if batch.stage == "finished" {
+  if batch.stage is :finished {
     entries = finished_entries(progress.list_entries(caller, request, id, wanted, filter), filter)
     links.push(
       "<a href='/batches/{id}/results'>Results</a><a href='/batches/{id}/state'>Final state</a>"
@@ -217,7 +217,7 @@ fn batch_page(
   }
 
   layout(200, title(batch), """
-    <p><b>{batch.stage}</b>, {mode_label(batch.mode)}:
+    <p><b>{batch.stage.name}</b>, {mode_label(batch.mode)}:
     <span id="ok">{batch.tally.ok.with_commas()}</span> ok,
     <span id="failed">{batch.tally.failed.with_commas()}</span> failed,
     <span id="skipped">{batch.tally.skipped.with_commas()}</span> skipped</p>
@@ -264,9 +264,15 @@ fn inventory_tables(listed: Inventory) -> Html {
 }
 
 type EntryNumber = Int where 1 <= it <= max_entries
-data Point is http.Query { before: EntryNumber }
+data BeforeEntry is http.Query { before: EntryNumber }
 
-fn state_page(caller: Operator, edit out: http.Stream, request: Request, id: Str, point: Point) {
+fn state_page(
+  caller: Operator,
+  edit out: http.Stream,
+  request: Request,
+  id: Str,
+  point: BeforeEntry,
+) {
   out.send(fairness.look_at_earlier_state(caller, () => {
     state_before(database.read(request, state => history.find(state, caller, id)), point.before)
   }))
@@ -294,7 +300,7 @@ data Pair is http.Query { left: Text, right: Text, after: EntryCount = 0 }
 
 fn compare_page(caller: Operator, request: Request, pair: Pair) -> Response {
   // One more is asked for, to learn whether there's a next page.
-  wanted = progress.Wanted { after: pair.after, limit: differences_per_page + 1 }
+  wanted = progress.EntryRange { after: pair.after, limit: differences_per_page + 1 }
   found = compare.compare(caller, request, pair.left, pair.right, wanted)
   shown = found.differences.first_items(differences_per_page)
   var rows = List<Html>()

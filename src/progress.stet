@@ -19,8 +19,8 @@ pub fn add_routes(edit router: http.Router<Text>) {
   router.stream("GET /batches/:id/events", watch)
 }
 
-pub type PageSize = Int where 1 <= it <= 1000
-pub data Wanted is http.Query { after: EntryCount = 0, limit: PageSize = 100 }
+pub type EntriesPerPage = Int where 1 <= it <= 1000
+pub data EntryRange is http.Query { after: EntryCount = 0, limit: EntriesPerPage = 100 }
 
 pub data EntryList { batch: Summary, entries: List<Entry>, matching: Int, next: Int? }
 pub EntryList is Json { writes_null = true }
@@ -29,7 +29,7 @@ pub fn list_entries(
   caller: Operator,
   request: Request,
   id: Str,
-  wanted: Wanted,
+  wanted: EntryRange,
   filter: Filter,
 ) -> EntryList {
   fairness.look_at_entries(caller, () => {
