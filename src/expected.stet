@@ -87,6 +87,11 @@ proof fn step_is_right(lines: Lines, at: Int, was: Run, outcome: Outcome, now: R
     and is_run(now, was.mode, was.syntax, lines, at + 1)
 
   prove lines[..at + 1][..at] == lines[..at]
+
+  // Without these two, the proof is found only by a long search.
+  prove range_list(0, lines.size)[at] == at
+
+  stops_at_first_error(was.syntax, lines, at)
 }
 
 pub proof fn one_more(
