@@ -1,4 +1,4 @@
-// Teams looking into their batches at the same time. test/*_up_no_*.stet have real loads.
+// Teams looking into their batches at the same time. The scripts in test/ have real loads.
 import sim
 import tasks
 import server/scenarios

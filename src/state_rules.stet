@@ -1,5 +1,4 @@
-// The conditions behind `State.rules`, in its order. Each looks only at the rows that a change
-// edits.
+// The conditions behind `State.rules`, in its order. Each starts from the rows that were edited.
 part of state
 
 // Opens any team's row. The claim in main.stet keeps this for the rules.
